@@ -1,0 +1,83 @@
+// Linear codes that correct one bad bit, and what such a code does when its cells leak.
+import ./word { Width, Word, bit, low_bits, parity }
+
+pub const max_check_bits = 8
+
+// A set of check bits, in which bit i stands for check bit i.
+pub type Checks = u8
+pub type DataBits = Int where 2 <= it <= word.max_bits
+pub type CheckBits = Int where 3 <= it <= max_check_bits
+
+pub data Shape { data_bits: DataBits, check_bits: CheckBits }
+
+// Each data bit needs its own set of two or more check bits, and each check bit its own equation.
+pub fn Shape.has_codes(self) -> Bool {
+  @data_bits <= (1 << @check_bits) - @check_bits - 1 and u64(@check_bits) <= low_bits(@data_bits)
+}
+
+// The cells that lost their charge, before any correction.
+pub data Fault { data: Word, checks: Checks }
+
+pub fn Fault.cell_count(self) -> Int { @data.count_ones() + @checks.count_ones() }
+
+// The equations are kept in rising order, so codes that differ only in how their check bits are
+// labeled are equal. syndromes[i] is the set of checks that fail when data bit i alone is bad.
+pub type Code { pub readonly equations: List<Word>, syndromes: List<Checks> }
+  where equations.size <= max_check_bits and syndromes.size <= word.max_bits
+
+pub table Flaw     | message: Str {
+  equation_count   | "a code has 3 to 8 equations"
+  wasted_check_bit | "an equation is empty, or the same as another"
+  unprotected_bit  | "each data bit has to be in at least two equations"
+  confusable_bits  | "two data bits are in exactly the same equations"
+}
+
+// The code's data bits run up to the highest one that's in an equation.
+pub fn Code.new(equations: [Word]) -> Code {
+  if CheckBits.of(equations.size) is none { fail Flaw.equation_count }
+  if equations.has(0) or has_repeat(equations) { fail Flaw.wasted_check_bit }
+
+  rising = equations.sorted()
+  data_bits: Width = rising[rising.size - 1].bit_width()
+  syndromes = List.filled_by(data_bits, position => checks_of(rising, bit(position)))
+  if syndromes.any(syndrome => syndrome.count_ones() < 2) { fail Flaw.unprotected_bit }
+  if has_repeat(syndromes) { fail Flaw.confusable_bits }
+
+  Code { equations: rising, syndromes }
+}
+
+pub fn Code.shape(self) -> Shape {
+  Shape { data_bits: @syndromes.size, check_bits: @equations.size }
+}
+
+// Returns the check cells that are charged when the data is written.
+pub fn Code.checks(self, data: Word) -> Checks { checks_of(@equations, data) }
+
+pub fn Code.can_leak(self, written: Word, fault: Fault) -> Bool {
+  fault.data & ~written == 0 and fault.checks & ~@checks(written) == 0
+}
+
+// Returns the data as the decoder gives it out. If the failed checks are those of one data bit, the
+// decoder flips that bit, whether or not it was the bad one.
+pub fn Code.read_back(self, written: Word, fault: Fault) -> Word {
+  data = written & ~fault.data
+  stored_checks = @checks(written) & ~fault.checks
+  blamed = @syndromes.find(stored_checks ^ @checks(data)) else return data
+  data ^ bit(blamed)
+}
+
+fn checks_of(equations: [Word], data: Word) -> Checks {
+  require equations.size <= max_check_bits
+
+  var checks: Checks = 0
+  for i, equation in equations { checks |= u8(Int(parity(equation, data))) << i }
+  checks
+}
+
+fn has_repeat<T: Equal>(items: [T]) -> Bool {
+  for i, item in items {
+    if items[..i].has(item) { return true }
+  }
+
+  false
+}

@@ -1,0 +1,20 @@
+// Sets of data bits, each kept in one machine word.
+
+pub const max_bits = 64
+
+// Bit i stands for data bit i. In a word that's written to the chip, a 1 is a charged cell.
+pub type Word = u64
+pub type Position = Int where 0 <= it < max_bits
+pub type Width = Int where 0 <= it <= max_bits
+
+pub fn bit(position: Position) -> Word { u64(1) << position }
+
+pub fn low_bits(width: Width) -> Word {
+  if width == max_bits { u64.max_value() } else { bit(width) - 1 }
+}
+
+// An equation is the set of data bits whose XOR is one check bit. This returns that check bit.
+pub fn parity(equation: Word, data: Word) -> Bool { (equation & data).count_ones() & 1 == 1 }
+
+expect low_bits(0) == 0 and low_bits(3) == 0b111 and low_bits(64) == u64.max_value()
+expect parity(0b0111, 0b1100) and not parity(0b0111, 0b1110)
