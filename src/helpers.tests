@@ -34,3 +34,25 @@ pub fn all_faults(code: Code, written: Word) -> List<Fault> {
 
   faults
 }
+
+// Lists a small shape's codes without looking at equations: it gives each data bit every syndrome
+// in turn. So it meets each code once for every labeling of its check bits.
+pub fn all_labeled_codes(shape: Shape) -> List<List<Word>> {
+  var assignments: List<List<Int>> = [[]]
+  syndromes = List.filled_by(1 << shape.check_bits, n => n).filter(n => n.count_ones() >= 2)
+  for _ in 0..shape.data_bits {
+    assignments = assignments.flat_map(taken => {
+      syndromes.filter(syndrome => not taken.has(syndrome)).map(syndrome => taken + [syndrome])
+    })
+  }
+
+  assignments
+    .map(assignment => List.filled_by(shape.check_bits, check => equation_of(assignment, check)))
+    .filter(equations => Set.of(equations + [0]).size == shape.check_bits + 1)
+}
+
+fn equation_of(syndromes: [Int], check: Int) -> Word {
+  var equation: Word = 0
+  for position, syndrome in syndromes { equation |= Word((syndrome >> check) & 1) << position }
+  equation
+}

@@ -1,0 +1,95 @@
+// Puts candidate equations together into codes, by a depth-first search.
+//
+// It picks equations in the order of the candidates, so it meets each set of them once, and never a
+// second time with the check bits relabeled.
+import ./code { Code, Shape }
+import ./word { Word, low_bits }
+
+// Only :complete means that the candidates make no other code.
+pub type Ending = complete | more_codes | out_of_steps
+pub data Assembly { codes: List<Code>, ending: Ending }
+
+// Data bits that the equations so far don't tell apart, and how many of those they're in.
+data Group { members: Word, equation_count: Int }
+
+type Search {
+  check_bits: Int,
+  max_codes: Size,
+  steps_left: Size,
+  chosen: List<Word> = [],
+  codes: List<Code> = [],
+}
+
+// The candidates have to be different masks of the shape's data bits. Each time that one is tried
+// for a check bit takes a step.
+pub fn assemble(
+  shape: Shape,
+  candidates: [Word],
+  max_codes: Size,
+  edit steps_left: Size,
+) -> Assembly {
+  var search = Search { check_bits: shape.check_bits, max_codes, steps_left }
+  everything = Group { members: low_bits(shape.data_bits), equation_count: 0 }
+  ending = search.extend(candidates.filter(mask => mask != 0), [everything])
+  steps_left = search.steps_left
+  Assembly { codes: search.codes, ending }
+}
+
+// Finds each way to finish the chosen equations with others from the pool.
+fn Search.extend(edit self, pool: [Word], groups: [Group]) -> Ending {
+  needed = @check_bits - @chosen.size
+  if needed == 0 {
+    if @codes.size == @max_codes { return :more_codes }
+    @codes.push(Code(@chosen) catch _ { panic("equations that leave no group make a code") })
+    return :complete
+  }
+
+  if pool.size > @steps_left { return :out_of_steps }
+  @steps_left -= pool.size
+
+  // The order of a code's equations doesn't matter, so one that can't come next can't come later.
+  viable = pool.filter(equation => groups.all(group => group.can_split(equation, needed - 1)))
+  for i in 0..=viable.size - needed {
+    @chosen.push(viable[i])
+    ending = @extend(viable[i + 1..], split_all(groups, viable[i]))
+    _ = @chosen.pop()
+    if ending is not :complete { return ending }
+  }
+
+  :complete
+}
+
+// Leaves out the bits that need nothing more: those that are alone, and in two equations.
+fn split_all(groups: [Group], equation: Word) -> List<Group> {
+  var parts = List<Group>()
+  for group in groups {
+    for part in group.split(equation) {
+      if not part.has_room(0) { parts.push(part) }
+    }
+  }
+
+  parts
+}
+
+fn Group.split(self, equation: Word) -> [Group; 2] {
+  [
+    Group { members: @members & equation, equation_count: @equation_count + 1 },
+    Group { members: @members & ~equation, equation_count: @equation_count },
+  ]
+}
+
+fn Group.can_split(self, equation: Word, equations_left: Int) -> Bool {
+  @split(equation).all(part => part.has_room(equations_left))
+}
+
+// Each member needs its own subset of the equations that are left, and one that's large enough to
+// put it in two equations in all.
+fn Group.has_room(self, equations_left: Int) -> Bool {
+  too_small = match @equation_count {
+    0 => 1 + equations_left
+    1 => 1
+    else => 0
+  }
+
+  @members.count_ones() <= (1 << equations_left) - too_small
+}

@@ -1,0 +1,48 @@
+import ./helpers { all_labeled_codes }
+
+const hamming_shape = Shape { data_bits: 4, check_bits: 3 }
+const roomy_shape = Shape { data_bits: 4, check_bits: 4 }
+const roomy_codes = Set.of(all_labeled_codes(roomy_shape).map(equations => equations.sorted()))
+const all_masks = List.filled_by(16, n => Word(n))
+
+fn assemble_within(
+  shape: Shape,
+  candidates: [Word],
+  max_codes: Size = 9999,
+  steps: Size = 99_999,
+) -> Assembly {
+  var steps_left: Size = steps
+  assemble(shape, candidates, max_codes, edit steps_left)
+}
+
+test "the 24 labeled Hamming codes of four data bits count as 4" {
+  expect all_labeled_codes(hamming_shape).size == 24
+  found = assemble_within(hamming_shape, all_masks)
+  expect found.codes.size == 4 and found.ending == :complete
+}
+
+test "it finds each code that the candidates make, once" (dropped: u16) {
+  candidates = all_masks.filter(mask => (dropped >> Int(mask)) & 1 == 0)
+  expected = roomy_codes.keys().filter(equations => equations.all(mask => candidates.has(mask)))
+  found = assemble_within(roomy_shape, candidates)
+  expect found.codes.map(code => code.equations) == expected.sorted()
+  expect found.ending == :complete
+}
+
+test "a list that's cut short says so" {
+  max_codes = each(0..6)
+  found = assemble_within(hamming_shape, all_masks, max_codes)
+  expect found.codes.size == min(max_codes, 4)
+  expect found.ending == if max_codes < 4 { :more_codes } else { :complete }
+}
+
+test "a search that's even one step short isn't complete" {
+  var steps_left: Size = 1000
+  whole = assemble(hamming_shape, all_masks, 9, edit steps_left)
+  needed = 1000 - steps_left
+  expect assemble_within(hamming_shape, all_masks, steps: needed) == whole
+  for steps in 0..needed {
+    found = assemble_within(hamming_shape, all_masks, steps: steps)
+    expect found.ending == :out_of_steps and found.codes == whole.codes[..found.codes.size]
+  }
+}
