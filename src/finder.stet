@@ -1,0 +1,80 @@
+// The whole investigation: test the chip, sieve the candidates, and see what codes they make.
+import random
+import ./assembly { assemble }
+import ./clue { Clue, observe }
+import ./code { Code, Shape }
+import ./planner
+import ./sieve { Sieve }
+import ./word { Word }
+
+// The sieve takes in another data bit when it has no more candidates than this. A larger crowd
+// saves few reads, and every clue has to be tried on all of it.
+const crowd_size = 4096
+
+// With more candidates than this for each check bit, reading on is cheaper than assembling them.
+const candidates_per_check_bit = 4
+
+pub type CodeCount = Size where it >= 1
+pub data Budget { reads: Size, steps: Size, codes: CodeCount }
+
+pub type Verdict =
+  | only_code     // No other code of the shape explains the clues.
+  | tied          // The reads ran out, with exactly these two or more codes left.
+  | out_of_reads  // There may be other codes.
+  | out_of_steps  // There may be other codes.
+
+pub data Finding { verdict: Verdict, codes: List<Code>, sieve: Sieve, reads: Size, steps: Size }
+
+// `probe` writes a pattern to the chip and returns what's read back. That's all the finder can see.
+pub fn find_code(
+  shape: Shape,
+  budget: Budget,
+  edit rng: random.Rng,
+  probe: fn(Word) -> Word,
+) -> Finding {
+  var sieve = Sieve(), reads: Size = 0, steps_left = budget.steps, codes = List<Code>()
+  var verdict = Verdict.out_of_reads
+  loop {
+    while sieve.width < shape.data_bits and sieve.candidates.size <= crowd_size { sieve.widen() }
+
+    // While two rival codes still stand, there's no need to search again.
+    if codes.size < 2 and is_worth_assembling(sieve, shape) {
+      found = assemble(shape, sieve.candidates, 2, edit steps_left)
+      codes = found.codes
+      if found.ending is :out_of_steps {
+        verdict = :out_of_steps
+        break
+      }
+
+      if codes.is_empty() { panic("the chip's own code was ruled out") }
+      if codes.size == 1 {
+        verdict = :only_code
+        break
+      }
+    }
+
+    if reads == budget.reads { break }
+    pattern = planner.next_pattern(sieve, shape.check_bits, edit rng)
+    reads += 1
+    if observe(pattern, probe(pattern)) is some(clue) {
+      sieve.add(clue)
+      codes.retain(code => clue.is_explained_by(code))
+    }
+  }
+
+  if verdict is :out_of_reads and sieve.width == shape.data_bits {
+    survivors = assemble(shape, sieve.candidates, budget.codes, edit steps_left)
+    if survivors.ending is :complete and survivors.codes.size >= 2 { verdict = :tied }
+
+    // If the steps ran out early, the two rivals are still the best that's known.
+    if survivors.codes.size >= codes.size { codes = survivors.codes }
+  }
+
+  codes.truncate(budget.codes)
+  Finding { verdict, codes, sieve, reads, steps: budget.steps - steps_left }
+}
+
+fn is_worth_assembling(sieve: Sieve, shape: Shape) -> Bool {
+  sieve.width == shape.data_bits
+    and sieve.candidates.size <= candidates_per_check_bit * shape.check_bits
+}
