@@ -14,7 +14,7 @@ data Group { members: Word, equation_count: Int }
 
 type Search {
   check_bits: Int,
-  max_codes: Size,
+  max_codes: Int,
   steps_left: Size,
   chosen: List<Word> = [],
   codes: List<Code> = [],
@@ -25,7 +25,7 @@ type Search {
 pub fn assemble(
   shape: Shape,
   candidates: [Word],
-  max_codes: Size,
+  max_codes: Int,
   edit steps_left: Size,
 ) -> Assembly {
   var search = Search { check_bits: shape.check_bits, max_codes, steps_left }

@@ -25,7 +25,7 @@ pub fn Fault.cell_count(self) -> Int { @data.count_ones() + @checks.count_ones()
 pub type Code { pub readonly equations: List<Word>, syndromes: List<Checks> }
   where equations.size <= max_check_bits and syndromes.size <= word.max_bits
 
-pub table Flaw     | message: Str {
+pub table Flaw     | message: LogLine {
   equation_count   | "a code has 3 to 8 equations"
   wasted_check_bit | "an equation is empty, or the same as another"
   unprotected_bit  | "each data bit has to be in at least two equations"

@@ -14,7 +14,7 @@ const crowd_size = 4096
 // With more candidates than this for each check bit, reading on is cheaper than assembling them.
 const candidates_per_check_bit = 4
 
-pub type CodeCount = Size where it >= 1
+pub type CodeCount = Int where it >= 1
 pub data Budget { reads: Size, steps: Size, codes: CodeCount }
 
 pub type Verdict =

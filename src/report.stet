@@ -14,7 +14,7 @@ pub fn summary(finding: Finding, shape: Shape) -> Text {
     (finding.sieve.candidates.size - 1).with_noun("candidate equation", "candidate equations")
   steps = finding.steps.with_noun("step", "steps")
   "Tests: {reads} showed {clues}.\n"
-    + "Search: {candidates} left over {finding.sieve.width} of {shape.data_bits} data bits, after {steps}.\n"
+    + "Search: {steps}, with {candidates} left for {finding.sieve.width} of {shape.data_bits} data bits.\n"
 }
 
 pub fn clue_list(clues: Set<Clue>, shape: Shape) -> Text {

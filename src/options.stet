@@ -1,0 +1,99 @@
+// The command line, and the checks that need more than one option.
+import cli
+import random
+import ./chip { Percent }
+import ./code { CheckBits, Code, DataBits, Shape }
+import ./diagnosis { Failure }
+import ./finder { Budget, CodeCount }
+import ./word { Word }
+
+const default_data_bits = 32
+
+// Deduces the secret error-correcting code of a simulated memory chip from its wrong corrections.
+pub data Options {
+  data_bits: DataBits?,  // data bits in a word, 32 by default
+  check_bits: CheckBits?,  // hidden check bits, by default the fewest that will do
+  secret: Masks?,  // the chip's equations in hex, such as b,d,e, in place of invented ones
+  seed: Int = 1,  // decides the code, the leaks and the tests
+  leak: Percent = 50,  // the chance that a charged cell leaks before a read
+  reads: Size = 100_000,  // the most tests to run on the chip
+  steps: Size = 50_000_000,  // the most tries of an equation in a code
+  codes: CodeCount = 4,  // the most codes to print
+  clues: Bool,  // list the wrong corrections
+  failure: (Mask, Mask)?,  // explain these two hex words, and not the last wrong correction
+}
+  where secret is none or (data_bits is none and check_bits is none),
+    "--secret sets the chip's size, so it can't go with --data-bits or --check-bits"
+
+pub Options is cli.Cli {
+  secret as "--secret MASKS", leak as "--leak PERCENT", failure as "--failure WROTE READ"
+}
+
+pub data Invalid { message: LogLine }
+
+pub fn Options.budget(self) -> Budget { Budget { reads: @reads, steps: @steps, codes: @codes } }
+
+pub fn Options.secret_code(self, edit rng: random.Rng) -> Code {
+  if @secret is some(given) {
+    return Code(given.masks) catch flaw { fail Invalid { message: "--secret: {flaw.message}" } }
+  }
+
+  data_bits = @data_bits else default_data_bits
+  shape = Shape { data_bits, check_bits: @check_bits else fewest_check_bits(data_bits) }
+  if not shape.has_codes() {
+    fail Invalid { message: "no code has {data_bits} data bits and {shape.check_bits} check bits" }
+  }
+
+  chip.invent_code(shape, edit rng)
+}
+
+pub fn Options.given_failure(self, shape: Shape) -> Failure? {
+  (written, read) = try @failure
+  if (written.bits | read.bits).bit_width() > shape.data_bits {
+    fail Invalid { message: "--failure: the chip has only {shape.data_bits} data bits" }
+  }
+
+  if written == read {
+    fail Invalid { message: "--failure: the two words are the same" }
+  }
+
+  Failure { written: written.bits, read: read.bits }
+}
+
+fn fewest_check_bits(data_bits: DataBits) -> CheckBits {
+  var shape = Shape { data_bits, check_bits: 3 }
+  while not shape.has_codes() { shape.check_bits += 1 }
+  shape.check_bits
+}
+
+expect [2, 4, 5, 11, 12, 57, 58, 64].map(n => fewest_check_bits(n)) == [3, 3, 4, 4, 5, 6, 7, 7]
+
+pub data Mask { bits: Word }
+
+pub Mask is Shown {
+  fn text(self) -> Text { @bits.hex(1) }
+}
+
+pub Mask is FromText {
+  misfit = "must be a hexadecimal number of up to 64 bits"
+
+  fn read(text: Str) -> Mask? {
+    Mask { bits: try text.lower_ascii().trim_prefix("0x").parse_digits_u64(16) }
+  }
+}
+
+pub data Masks { masks: List<Word> }
+
+pub Masks is Shown {
+  fn text(self) -> Text { @masks.map(mask => mask.hex(1)).join(",") }
+}
+
+pub Masks is FromText {
+  misfit = "must be hexadecimal numbers of up to 64 bits, as in b,d,e"
+
+  fn read(text: Str) -> Masks? {
+    var masks = List<Word>()
+    for part in text.split(',') { masks.push((try Mask.read(part)).bits) }
+    Masks { masks }
+  }
+}
