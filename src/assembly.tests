@@ -1,4 +1,5 @@
-import ./helpers { all_labeled_codes }
+import random
+import ./helpers { all_labeled_codes, some_code }
 
 const hamming_shape = Shape { data_bits: 4, check_bits: 3 }
 const roomy_shape = Shape { data_bits: 4, check_bits: 4 }
@@ -45,4 +46,34 @@ test "a search that's even one step short isn't complete" {
     found = assemble_within(hamming_shape, all_masks, steps: steps)
     expect found.ending == :out_of_steps and found.codes == whole.codes[..found.codes.size]
   }
+}
+
+test "pruning loses no code, in any shape" (seed: u32) {
+  var rng = random.new(seed)
+  secret = some_code(edit rng)
+  shape = secret.shape()
+
+  // These are the rivals that a real search meets: XORs of real equations, and near misses.
+  var masks = Set.of(secret.equations)
+  for _ in 0..2 {
+    pair = rng.sample(secret.equations, 2)
+    masks.extend([pair[0] ^ pair[1], pair[0] ^ word.bit(rng.below(shape.data_bits))])
+  }
+
+  candidates = masks.keys().sorted()
+  var expected = List<List<Word>>()
+  for subset in 0..1 << candidates.size {
+    if subset.count_ones() != shape.check_bits { continue }
+    var equations = List<Word>()
+    for i, mask in candidates {
+      if (subset >> i) & 1 == 1 { equations.push(mask) }
+    }
+
+    code = Code(equations) catch _ { continue }
+    if code.shape() == shape { expected.push(equations) }
+  }
+
+  found = assemble_within(shape, candidates)
+  expect found.ending == :complete and found.codes.has(secret)
+  expect found.codes.map(code => code.equations) == expected.sorted()
 }
