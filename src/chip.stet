@@ -19,14 +19,20 @@ pub fn Chip.probe(edit self, pattern: Word) -> Word {
 }
 
 fn Chip.draw_fault(edit self, pattern: Word) -> Fault {
+  claim @secret.can_leak(pattern, result)
+
   data = leaked_cells(pattern, @leak, edit @rng)
   checks = leaked_cells(@secret.checks(pattern), @leak, edit @rng)
   Fault { data, checks: Checks(checks) }
 }
 
 fn leaked_cells(charged: u64, leak: Percent, edit rng: random.Rng) -> u64 {
+  claim result & ~charged == 0
+
   var leaked: u64 = 0, remaining = charged
   while remaining != 0 {
+    invariant (leaked | remaining) & ~charged == 0
+
     higher = remaining & (remaining - 1)
     if rng.below(100) < leak { leaked |= remaining ^ higher }
     remaining = higher

@@ -1,6 +1,6 @@
 // A wrong correction, and what it gives away about the hidden equations.
 import ./code { Code }
-import ./word { Position, Width, Word, parity }
+import ./word { Position, Width, Word, low_bits, parity }
 
 // A leak can only turn a 1 into a 0, so a 0 that comes back as a 1 was flipped by the decoder.
 pub data Clue { written: Word, read: Word } where (read & ~written).is_power_of_two()
@@ -24,4 +24,14 @@ pub fn Clue.allows(self, equation: Word) -> Bool {
 
 pub fn Clue.is_explained_by(self, code: Code) -> Bool {
   code.equations.all(equation => @allows(equation))
+}
+
+pub proof fn Clue.ignores_high_bits(self, equation: Word, width: Width) {
+  claim if @width() <= width { @allows(equation & low_bits(width)) == @allows(equation) }
+
+  prove if @width() <= width {
+    equation & low_bits(width) & @written == equation & @written
+  } by bits
+
+  prove if @width() <= width { equation & low_bits(width) & @read == equation & @read } by bits
 }

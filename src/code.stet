@@ -57,20 +57,33 @@ pub fn Code.can_leak(self, written: Word, fault: Fault) -> Bool {
   fault.data & ~written == 0 and fault.checks & ~@checks(written) == 0
 }
 
-// Returns the data as the decoder gives it out. If the failed checks are those of one data bit, the
-// decoder flips that bit, whether or not it was the bad one.
-pub fn Code.read_back(self, written: Word, fault: Fault) -> Word {
-  data = written & ~fault.data
+// If the failed checks are those of one data bit, the decoder blames that bit, rightly or not.
+pub fn Code.blamed_bit(self, written: Word, fault: Fault) -> Int? {
   stored_checks = @checks(written) & ~fault.checks
-  blamed = @syndromes.find(stored_checks ^ @checks(data)) else return data
-  data ^ bit(blamed)
+  @syndromes.find(stored_checks ^ @checks(written & ~fault.data))
+}
+
+// Returns the data as the decoder gives it out.
+pub fn Code.read_back(self, written: Word, fault: Fault) -> Word {
+  held = written & ~fault.data
+  if @blamed_bit(written, fault) is some(blamed) { held ^ bit(blamed) } else { held }
 }
 
 fn checks_of(equations: [Word], data: Word) -> Checks {
   require equations.size <= max_check_bits
+  claim every i in 0..8 {
+    has_bit(result, i) == (i < equations.size and parity(equations[i], data))
+  }
 
   var checks: Checks = 0
-  for i, equation in equations { checks |= u8(Int(parity(equation, data))) << i }
+  for at, equation in equations {
+    invariant every i in 0..8 {
+      has_bit(checks, i) == (i < at and parity(equations[i], data))
+    }
+
+    checks |= u8(Int(parity(equation, data))) << at
+  }
+
   checks
 }
 

@@ -6,9 +6,22 @@ pub data Failure { written: Word, read: Word }
 
 // Lists every set of leaks that gives the failure under this code, those with fewest cells first.
 pub fn raw_faults(code: Code, failure: Failure) -> List<Fault> {
+  claim every fault in result { failure.is_caused_by(code, fault) }
+  claim every fault: Fault {
+    if failure.is_caused_by(code, fault) { result.has(fault) }
+  }
+
   // The decoder flips one data bit at most, so the cells held what was read, or one bit off it.
   var faults = faults_leaving(code, failure, failure.read)
   for flipped in 0..code.shape().data_bits {
+    invariant every fault in faults { failure.is_caused_by(code, fault) }
+    invariant every fault: Fault {
+      if failure.is_caused_by(code, fault)
+          and (code.blamed_bit(failure.written, fault) else -1) < flipped {
+        faults.has(fault)
+      }
+    }
+
     faults.append(faults_leaving(code, failure, failure.read ^ bit(flipped)))
   }
 
@@ -18,8 +31,20 @@ pub fn raw_faults(code: Code, failure: Failure) -> List<Fault> {
 
 // Lists the faults that give the failure, and leave `held` in the data cells.
 fn faults_leaving(code: Code, failure: Failure, held: Word) -> List<Fault> {
+  claim every fault: Fault {
+    result.has(fault)
+      == (fault.data == failure.written ^ held and failure.is_caused_by(code, fault))
+  }
+
   var faults = List<Fault>()
   for checks in 0..256 {
+    invariant every fault: Fault {
+      faults.has(fault)
+        == (fault.checks < checks
+          and fault.data == failure.written ^ held
+          and failure.is_caused_by(code, fault))
+    }
+
     fault = Fault { data: failure.written ^ held, checks: u8(checks) }
     if failure.is_caused_by(code, fault) { faults.push(fault) }
   }
@@ -28,5 +53,15 @@ fn faults_leaving(code: Code, failure: Failure, held: Word) -> List<Fault> {
 }
 
 fn Failure.is_caused_by(self, code: Code, fault: Fault) -> Bool {
+  claim if result {
+    fault.data
+      == @written
+        ^ (if code.blamed_bit(@written, fault) is some(blamed) {
+          @read ^ bit(blamed)
+        } else {
+          @read
+        })
+  }
+
   code.can_leak(@written, fault) and code.read_back(@written, fault) == @read
 }

@@ -3,7 +3,7 @@
 // There are too many masks to start with all of them. So the sieve starts with no data bits, and
 // takes in one more whenever the clues have thinned it enough.
 import ./clue { Clue }
-import ./word { Width, Word, bit }
+import ./word { Position, Width, Word, bit, low_bits }
 
 // The candidates are the masks of the lowest `width` data bits that the clues allow, in rising
 // order. A clue that reaches higher waits until the sieve is that wide.
@@ -11,6 +11,15 @@ pub type Sieve {
   pub readonly width: Width,
   pub readonly candidates: List<Word>,
   pub readonly clues: Set<Clue>,
+}
+  claim every mask: Word {
+    @candidates.has(mask) == (mask & low_bits(@width) == mask and passes(mask, @clues, @width))
+  }
+
+spec fn passes(mask: Word, clues: Set<Clue>, width: Int) -> Bool {
+  every clue in clues {
+    if clue.width() <= width { clue.allows(mask) }
+  }
 }
 
 pub fn Sieve.new() -> Sieve { Sieve { width: 0, candidates: [0], clues: Set() } }
@@ -20,13 +29,67 @@ pub fn Sieve.add(edit self, clue: Clue) {
   if is_new and clue.width() <= @width { @candidates.retain(mask => clue.allows(mask)) }
 }
 
-// Splits each candidate in two, without the next data bit and with it.
+// Takes in the next data bit, and applies the clues that were waiting for it.
 pub fn Sieve.widen(edit self) {
   require @width < word.max_bits
 
-  next_bit = bit(@width)
-  @candidates.append(@candidates.map(mask => mask | next_bit))
+  prove every mask: Word {
+    passes(mask & low_bits(@width), @clues, @width) == passes(mask, @clues, @width)
+  } by {
+    only_low_bits_matter(mask, @clues, @width)
+  }
+
+  @candidates = with_next_bit(@candidates, @width)
   @width += 1
-  due = @clues.keys().filter(clue => clue.width() == @width)
-  @candidates.retain(mask => due.all(clue => clue.allows(mask)))
+  apply_due_clues(edit @candidates, @clues, @width)
+}
+
+// Returns each mask without the next bit, and then each with it.
+fn with_next_bit(masks: [Word], width: Position) -> List<Word> {
+  proved require every mask in masks { mask & low_bits(width) == mask }
+  claim every wide: Word {
+    result.has(wide) == (wide & low_bits(width + 1) == wide and masks.has(wide & low_bits(width)))
+  }
+
+  prove every wide: Word {
+    every mask in masks {
+      (wide == mask or wide == mask | bit(width))
+        == (wide & low_bits(width + 1) == wide and wide & low_bits(width) == mask)
+    }
+  }
+
+  masks + masks.map(mask => mask | bit(width))
+}
+
+fn apply_due_clues(edit masks: List<Word>, clues: Set<Clue>, width: Width) {
+  proved require every mask in masks { passes(mask, clues, width - 1) }
+  claim every mask: Word {
+    masks.has(mask) == ((old masks).has(mask) and passes(mask, clues, width))
+  }
+
+  due = clues.keys().filter(clue => clue.width() == width)
+  prove every clue in due { clues.has(clue) and clue.width() == width }
+  prove every clue in clues {
+    if clue.width() == width { due.has(clue) }
+  }
+
+  masks.retain(mask => due.all(clue => clue.allows(mask)))
+}
+
+// No equation is ever lost, unless a clue rules it out.
+pub proof fn Sieve.keeps(self, equation: Word) {
+  require every clue in @clues { clue.allows(equation) }
+  claim @candidates.has(equation & low_bits(@width))
+
+  only_low_bits_matter(equation, @clues, @width)
+}
+
+proof fn only_low_bits_matter(mask: Word, clues: Set<Clue>, width: Width) {
+  claim passes(mask & low_bits(width), clues, width) == passes(mask, clues, width)
+
+  prove every clue in clues {
+    if clue.width() <= width { clue.allows(mask & low_bits(width)) == clue.allows(mask) }
+  } by {
+    clue.ignores_high_bits(mask, width)
+  }
 }

@@ -18,3 +18,7 @@ pub fn parity(equation: Word, data: Word) -> Bool { (equation & data).count_ones
 
 expect low_bits(0) == 0 and low_bits(3) == 0b111 and low_bits(64) == u64.max_value()
 expect parity(0b0111, 0b1100) and not parity(0b0111, 0b1110)
+
+pub proof fn parity_is_linear(equation: Word, a: Word, b: Word) {
+  claim parity(equation, a ^ b) == (parity(equation, a) != parity(equation, b)) by bits
+}
