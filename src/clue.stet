@@ -1,6 +1,6 @@
 // A wrong correction, and what it gives away about the hidden equations.
-import ./code { Code }
-import ./word { Position, Width, Word, low_bits, parity }
+import ./code { Code, Fault }
+import ./word { Position, Width, Word, bit, low_bits, parity }
 
 // A leak can only turn a 1 into a 0, so a 0 that comes back as a 1 was flipped by the decoder.
 pub data Clue { written: Word, read: Word } where (read & ~written).is_power_of_two()
@@ -24,6 +24,38 @@ pub fn Clue.allows(self, equation: Word) -> Bool {
 
 pub fn Clue.is_explained_by(self, code: Code) -> Bool {
   code.equations.all(equation => @allows(equation))
+}
+
+// A code is never ruled out by a wrong correction of its own.
+pub proof fn Clue.spares_its_source(self, code: Code, fault: Fault) {
+  require code.read_back(@written, fault) == @read
+  claim @is_explained_by(code)
+
+  code.correction_fits_checks(@written, fault)
+  prove every i in 0..8 {
+    if has_bit(code.checks(@read), i) { has_bit(code.checks(@written), i) }
+  }
+}
+
+// If a clue allows each of a code's equations, some leak really makes that code give it.
+pub proof fn Clue.has_a_cause(self, code: Code) {
+  require @is_explained_by(code), @width() <= code.shape().data_bits
+  claim code.can_leak(@written, @cause(code)) and code.read_back(@written, @cause(code)) == @read
+
+  prove every i in 0..8 {
+    if has_bit(code.checks(@read), i) { has_bit(code.checks(@written), i) }
+  }
+
+  prove code.checks(@read) & ~code.checks(@written) == 0
+  prove @read ^ bit(@flipped_bit()) == @written & @read and @flipped_bit() < @width() by bits
+
+  prove (@written & ~@cause(code).data) ^ bit(@flipped_bit()) == @read
+
+  code.flips(@written, @cause(code), @flipped_bit())
+}
+
+spec fn Clue.cause(self, code: Code) -> Fault {
+  Fault { data: @written & ~@read, checks: code.checks(@written) & ~code.checks(@read) }
 }
 
 pub proof fn Clue.ignores_high_bits(self, equation: Word, width: Width) {

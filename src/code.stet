@@ -1,5 +1,5 @@
 // Linear codes that correct one bad bit, and what such a code does when its cells leak.
-import ./word { Width, Word, bit, low_bits, parity }
+import ./word { Position, Width, Word, bit, low_bits, parity }
 
 pub const max_check_bits = 8
 
@@ -24,6 +24,9 @@ pub fn Fault.cell_count(self) -> Int { @data.count_ones() + @checks.count_ones()
 // labeled are equal. syndromes[i] is the set of checks that fail when data bit i alone is bad.
 pub type Code { pub readonly equations: List<Word>, syndromes: List<Checks> }
   where equations.size <= max_check_bits and syndromes.size <= word.max_bits
+  claim @equations.is_sorted()
+  claim every i, syndrome in @syndromes { not @syndromes[..i].has(syndrome) }
+  claim every position, syndrome in @syndromes { syndrome == checks_of(@equations, bit(position)) }
 
 pub table Flaw     | message: LogLine {
   equation_count   | "a code has 3 to 8 equations"
@@ -34,6 +37,8 @@ pub table Flaw     | message: LogLine {
 
 // The code's data bits run up to the highest one that's in an equation.
 pub fn Code.new(equations: [Word]) -> Code {
+  claim if succeeds { is_permutation(result.equations, equations) }
+
   if CheckBits.of(equations.size) is none { fail Flaw.equation_count }
   if equations.has(0) or has_repeat(equations) { fail Flaw.wasted_check_bit }
 
@@ -44,6 +49,13 @@ pub fn Code.new(equations: [Word]) -> Code {
   if has_repeat(syndromes) { fail Flaw.confusable_bits }
 
   Code { equations: rising, syndromes }
+}
+
+pub proof fn relabeled_codes_are_equal(a: Code, b: Code) {
+  require is_permutation(a.equations, b.equations), a.shape() == b.shape()
+  claim a == b
+
+  permutation_sorted(a.equations, b.equations, (x, y) => x < y)
 }
 
 pub fn Code.shape(self) -> Shape {
@@ -67,6 +79,40 @@ pub fn Code.blamed_bit(self, written: Word, fault: Fault) -> Int? {
 pub fn Code.read_back(self, written: Word, fault: Fault) -> Word {
   held = written & ~fault.data
   if @blamed_bit(written, fault) is some(blamed) { held ^ bit(blamed) } else { held }
+}
+
+// When the decoder blames a bit, what it gives out agrees with the check cells after the leak.
+pub proof fn Code.correction_fits_checks(self, written: Word, fault: Fault) {
+  require @blamed_bit(written, fault) is not none
+  claim @checks(@read_back(written, fault)) == @checks(written) & ~fault.checks
+
+  if @blamed_bit(written, fault) is some(blamed) {
+    @checks_are_linear(written & ~fault.data, bit(blamed))
+  }
+}
+
+// The decoder flips a bit whenever that makes the data agree with the check cells.
+pub proof fn Code.flips(self, written: Word, fault: Fault, position: Position) {
+  require position < @shape().data_bits
+  require @checks((written & ~fault.data) ^ bit(position)) == @checks(written) & ~fault.checks
+  claim @read_back(written, fault) == (written & ~fault.data) ^ bit(position)
+
+  @checks_are_linear(written & ~fault.data, bit(position))
+  prove @syndromes[position] == (@checks(written) & ~fault.checks) ^ @checks(written & ~fault.data)
+}
+
+proof fn Code.checks_are_linear(self, a: Word, b: Word) {
+  claim @checks(a ^ b) == @checks(a) ^ @checks(b)
+
+  prove every equation in @equations {
+    parity(equation, a ^ b) == (parity(equation, a) != parity(equation, b))
+  } by {
+    word.parity_is_linear(equation, a, b)
+  }
+
+  prove every i in 0..8 {
+    has_bit(@checks(a ^ b), i) == (has_bit(@checks(a), i) != has_bit(@checks(b), i))
+  }
 }
 
 fn checks_of(equations: [Word], data: Word) -> Checks {
