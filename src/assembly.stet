@@ -28,6 +28,9 @@ pub fn assemble(
   max_codes: Int,
   edit steps_left: Size,
 ) -> Assembly {
+  claim every code in result.codes { is_made_of(code, candidates) }
+  claim if result.ending is :more_codes { result.codes.size == max_codes }
+
   var search = Search { check_bits: shape.check_bits, max_codes, steps_left }
   everything = Group { members: low_bits(shape.data_bits), equation_count: 0 }
   ending = search.extend(candidates.filter(mask => mask != 0), [everything])
@@ -35,8 +38,16 @@ pub fn assemble(
   Assembly { codes: search.codes, ending }
 }
 
+pub spec fn is_made_of(code: Code, masks: [Word]) -> Bool {
+  every equation in code.equations { masks.has(equation) }
+}
+
 // Finds each way to finish the chosen equations with others from the pool.
 fn Search.extend(edit self, pool: [Word], groups: [Group]) -> Ending {
+  claim @chosen == old @chosen and @max_codes == old @max_codes
+  claim every code in @codes { (old @codes).has(code) or is_made_of(code, @chosen + pool) }
+  claim if result is :more_codes { @codes.size == @max_codes }
+
   needed = @check_bits - @chosen.size
   if needed == 0 {
     if @codes.size == @max_codes { return :more_codes }
@@ -50,6 +61,9 @@ fn Search.extend(edit self, pool: [Word], groups: [Group]) -> Ending {
   // The order of a code's equations doesn't matter, so one that can't come next can't come later.
   viable = pool.filter(equation => groups.all(group => group.can_split(equation, needed - 1)))
   for i in 0..=viable.size - needed {
+    invariant @chosen == old @chosen and @max_codes == old @max_codes
+    invariant every code in @codes { (old @codes).has(code) or is_made_of(code, @chosen + pool) }
+
     @chosen.push(viable[i])
     ending = @extend(viable[i + 1..], split_all(groups, viable[i]))
     _ = @chosen.pop()

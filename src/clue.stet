@@ -7,6 +7,8 @@ pub data Clue { written: Word, read: Word } where (read & ~written).is_power_of_
 
 // Returns none if no uncharged bit was flipped.
 pub fn observe(written: Word, read: Word) -> Clue? {
+  claim (result is none) == (read | written == written)
+
   if read & ~written == 0 { none } else { Clue { written, read } }
 }
 

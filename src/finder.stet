@@ -1,6 +1,6 @@
 // The whole investigation: test the chip, sieve the candidates, and see what codes they make.
 import random
-import ./assembly { assemble }
+import ./assembly { Assembly, assemble }
 import ./clue { Clue, observe }
 import ./code { Code, Shape }
 import ./planner
@@ -32,14 +32,25 @@ pub fn find_code(
   edit rng: random.Rng,
   probe: fn(Word) -> Word,
 ) -> Finding {
+  claim every code in result.codes { explains_all(code, result.sieve.clues) }
+
+  // A code is only called the only one if a search ran to its end, and found no other.
+  claim if result.verdict is :only_code {
+    result.codes.size == 1
+      and last surviving_codes returned Assembly { ending: :complete, codes: [_] }
+  }
+
   var sieve = Sieve(), reads: Size = 0, steps_left = budget.steps, codes = List<Code>()
   var verdict = Verdict.out_of_reads
   loop {
+    invariant every clue in sieve.clues { clue.width() <= shape.data_bits }
+    invariant every code in codes { explains_all(code, sieve.clues) }
+
     while sieve.width < shape.data_bits and sieve.candidates.size <= crowd_size { sieve.widen() }
 
     // While two rival codes still stand, there's no need to search again.
     if codes.size < 2 and is_worth_assembling(sieve, shape) {
-      found = assemble(shape, sieve.candidates, 2, edit steps_left)
+      found = surviving_codes(sieve, shape, 2, edit steps_left)
       codes = found.codes
       if found.ending is :out_of_steps {
         verdict = :out_of_steps
@@ -57,13 +68,13 @@ pub fn find_code(
     pattern = planner.next_pattern(sieve, shape.check_bits, edit rng)
     reads += 1
     if observe(pattern, probe(pattern)) is some(clue) {
-      sieve.add(clue)
-      codes.retain(code => clue.is_explained_by(code))
+      if clue.width() > shape.data_bits { panic("the chip is wider than its shape") }
+      learn(clue, edit sieve, edit codes)
     }
   }
 
   if verdict is :out_of_reads and sieve.width == shape.data_bits {
-    survivors = assemble(shape, sieve.candidates, budget.codes, edit steps_left)
+    survivors = surviving_codes(sieve, shape, budget.codes, edit steps_left)
     if survivors.ending is :complete and survivors.codes.size >= 2 { verdict = :tied }
 
     // If the steps ran out early, the two rivals are still the best that's known.
@@ -74,7 +85,29 @@ pub fn find_code(
   Finding { verdict, codes, sieve, reads, steps: budget.steps - steps_left }
 }
 
+fn surviving_codes(sieve: Sieve, shape: Shape, max_codes: Int, edit steps_left: Size) -> Assembly {
+  proved require every clue in sieve.clues { clue.width() <= sieve.width }
+  claim every code in result.codes { explains_all(code, sieve.clues) }
+  claim if result.ending is :more_codes { result.codes.size == max_codes }
+
+  assemble(shape, sieve.candidates, max_codes, edit steps_left)
+}
+
+// Records the clue, and drops the candidates and the codes that it rules out.
+fn learn(clue: Clue, edit sieve: Sieve, edit codes: List<Code>) {
+  proved require every code in codes { explains_all(code, sieve.clues) }
+  claim every code in codes { explains_all(code, sieve.clues) }
+  claim every other in sieve.clues { other == clue or (old sieve.clues).has(other) }
+
+  sieve.add(clue)
+  codes.retain(code => clue.is_explained_by(code))
+}
+
 fn is_worth_assembling(sieve: Sieve, shape: Shape) -> Bool {
   sieve.width == shape.data_bits
     and sieve.candidates.size <= candidates_per_check_bit * shape.check_bits
+}
+
+spec fn explains_all(code: Code, clues: Set<Clue>) -> Bool {
+  every clue in clues { clue.is_explained_by(code) }
 }

@@ -25,6 +25,10 @@ spec fn passes(mask: Word, clues: Set<Clue>, width: Int) -> Bool {
 pub fn Sieve.new() -> Sieve { Sieve { width: 0, candidates: [0], clues: Set() } }
 
 pub fn Sieve.add(edit self, clue: Clue) {
+  claim every other: Clue {
+    @clues.has(other) == (other == clue or (old @clues).has(other))
+  }
+
   is_new = @clues.add(clue)
   if is_new and clue.width() <= @width { @candidates.retain(mask => clue.allows(mask)) }
 }
