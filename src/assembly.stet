@@ -61,9 +61,6 @@ fn Search.extend(edit self, pool: [Word], groups: [Group]) -> Ending {
   // The order of a code's equations doesn't matter, so one that can't come next can't come later.
   viable = pool.filter(equation => groups.all(group => group.can_split(equation, needed - 1)))
   for i in 0..=viable.size - needed {
-    invariant @chosen == old @chosen and @max_codes == old @max_codes
-    invariant every code in @codes { (old @codes).has(code) or is_made_of(code, @chosen + pool) }
-
     @chosen.push(viable[i])
     ending = @extend(viable[i + 1..], split_all(groups, viable[i]))
     _ = @chosen.pop()

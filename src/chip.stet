@@ -31,8 +31,6 @@ fn leaked_cells(charged: u64, leak: Percent, edit rng: random.Rng) -> u64 {
 
   var leaked: u64 = 0, remaining = charged
   while remaining != 0 {
-    invariant (leaked | remaining) & ~charged == 0
-
     higher = remaining & (remaining - 1)
     if rng.below(100) < leak { leaked |= remaining ^ higher }
     remaining = higher

@@ -34,19 +34,12 @@ pub proof fn Clue.spares_its_source(self, code: Code, fault: Fault) {
   claim @is_explained_by(code)
 
   code.correction_fits_checks(@written, fault)
-  prove every i in 0..8 {
-    if has_bit(code.checks(@read), i) { has_bit(code.checks(@written), i) }
-  }
 }
 
 // If a clue allows each of a code's equations, some leak really makes that code give it.
 pub proof fn Clue.has_a_cause(self, code: Code) {
   require @is_explained_by(code), @width() <= code.shape().data_bits
   claim code.can_leak(@written, @cause(code)) and code.read_back(@written, @cause(code)) == @read
-
-  prove every i in 0..8 {
-    if has_bit(code.checks(@read), i) { has_bit(code.checks(@written), i) }
-  }
 
   prove code.checks(@read) & ~code.checks(@written) == 0
   prove @read ^ bit(@flipped_bit()) == @written & @read and @flipped_bit() < @width() by bits

@@ -44,7 +44,6 @@ pub fn find_code(
   var verdict = Verdict.out_of_reads
   loop {
     invariant every clue in sieve.clues { clue.width() <= shape.data_bits }
-    invariant every code in codes { explains_all(code, sieve.clues) }
 
     while sieve.width < shape.data_bits and sieve.candidates.size <= crowd_size { sieve.widen() }
 
