@@ -2,7 +2,7 @@
 
 ## Open questions about the spec
 - **How large is a chip?** The spec gives no size. A word has up to 64 data bits, so that an equation is one machine word, and up to 8 check bits. The finder is told both counts, and nothing else about the code.
-- **Is it a clue that a bit never flipped?** We say no. Leaks are random, so it may just not have flipped yet. The price is that a few codes, mostly with more check bits than they need, can't be told from a rival, and their search ends at its budget.
+- **Is it a clue that a bit never flipped?** We say no. Leaks are random, so it may just not have flipped yet. The price is that a few codes, mostly with more check bits than data bits, can't be told from a rival, and their search ends at its budget.
 - **Can a check bit be wasted?** We say no: no equation is empty, and no two are the same. No wrong correction could ever rule out such an equation.
 
 ## Rules that must always hold
@@ -12,3 +12,15 @@
 4. A search that its budget stopped never says that its answer is the only one.
 5. Every raw fault that I'm shown would cause my failure, and none that would is left out.
 6. Only charged cells leak, and a single leak never shows.
+
+## Other rules
+- Check cells leak as data cells do, each by itself. No cell stores its value inverted.
+- The decoder leaves the data alone if the failed checks match no data bit.
+- Check bits are numbered in the rising order of their masks, even those given by `--secret`.
+- A `--secret` has data bits up to the highest one in its masks.
+- The same options always give the same report.
+- A wrong correction that's seen again, with the same words written and read, counts once.
+- A search that finishes on its very last read or step wasn't stopped, so it's settled.
+- A search that's stopped early may have no code to show. If it shows some, they're the first in the order of their masks, and the chip's needn't be among them.
+- "(the chip's secret)" is added after the search, which never sees the secret.
+- A failure's faults are all listed, those with the fewest cells first.
