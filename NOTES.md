@@ -24,3 +24,4 @@
 - A search that's stopped early may have no code to show. If it shows some, they're the first in the order of their masks, and the chip's needn't be among them.
 - "(the chip's secret)" is added after the search, which never sees the secret.
 - A failure's faults are all listed, those with the fewest cells first.
+- A `--failure` is only explained. It wasn't observed, so it rules no code out.

@@ -1,6 +1,6 @@
 # Hidden Memory Code Finder
 
-Some memory chips silently correct one bad bit, and damage a good one when two go bad. `codefinder` invents such a chip, and deduces its secret parity equations from those wrong corrections alone. Then it says which cells really leaked in a failure.
+Some memory chips silently correct one bad bit, and can damage a good one when two go bad. `codefinder` invents such a chip, and deduces its secret parity equations from those wrong corrections alone. Then it says which cells really leaked in a failure.
 
     $ stet build -o tmp/codefinder
     $ tmp/codefinder --data-bits 16
@@ -49,7 +49,7 @@ That tests one equation at a time, with two population counts. A sieve keeps eve
 ## What's only tested
 - That the search meets each code of the right size once, misses none, and reports it when its steps run out. "Only one code" rests on this. It's compared with trying every code and every leak on small chips, and with trying every set of candidates on large ones.
 - That each wrong correction is recorded, that the budget is kept, and that usual chips settle within it.
-- That the simulated chip corrects any single leak.
+- The simulated decoder, which the proofs take as given, and that it corrects any single leak.
 - The options and the printed report. test/replay.py replays printed codes and faults on a separate model of the chip.
 
 That a code can correct every single bad bit is checked each time that one is made.
