@@ -3,7 +3,7 @@
 // There are too many masks to start with all of them. So the sieve starts with no data bits, and
 // takes in one more whenever the clues have thinned it enough.
 import ./clue { Clue }
-import ./word { Position, Width, Word, bit, low_bits }
+import ./word { Position, Width, Word, bit, is_rising, low_bits }
 
 // The candidates are the masks of the lowest `width` data bits that the clues allow, in rising
 // order. A clue that reaches higher waits until the sieve is that wide.
@@ -12,6 +12,7 @@ pub type Sieve {
   pub readonly candidates: List<Word>,
   pub readonly clues: Set<Clue>,
 }
+  claim is_rising(@candidates)
   claim every mask: Word {
     @candidates.has(mask) == (mask & low_bits(@width) == mask and passes(mask, @clues, @width))
   }
@@ -36,6 +37,7 @@ pub fn Sieve.add(edit self, clue: Clue) {
 // Takes in the next data bit, and applies the clues that were waiting for it.
 pub fn Sieve.widen(edit self) {
   require @width < word.max_bits
+  claim @width == old @width + 1 and identical(@clues, old @clues)
 
   prove every mask: Word {
     passes(mask & low_bits(@width), @clues, @width) == passes(mask, @clues, @width)
@@ -51,6 +53,7 @@ pub fn Sieve.widen(edit self) {
 // Returns each mask without the next bit, and then each with it.
 fn with_next_bit(masks: [Word], width: Position) -> List<Word> {
   proved require every mask in masks { mask & low_bits(width) == mask }
+  claim if is_rising(masks) { is_rising(result) }
   claim every wide: Word {
     result.has(wide) == (wide & low_bits(width + 1) == wide and masks.has(wide & low_bits(width)))
   }
@@ -62,11 +65,14 @@ fn with_next_bit(masks: [Word], width: Position) -> List<Word> {
     }
   }
 
+  prove every mask in masks { mask < bit(width) and mask | bit(width) == mask + bit(width) }
+
   masks + masks.map(mask => mask | bit(width))
 }
 
 fn apply_due_clues(edit masks: List<Word>, clues: Set<Clue>, width: Width) {
   proved require every mask in masks { passes(mask, clues, width - 1) }
+  claim if is_rising(old masks) { is_rising(masks) }
   claim every mask: Word {
     masks.has(mask) == ((old masks).has(mask) and passes(mask, clues, width))
   }

@@ -16,6 +16,13 @@ pub fn low_bits(width: Width) -> Word {
 // An equation is the set of data bits whose XOR is one check bit. This returns that check bit.
 pub fn parity(equation: Word, data: Word) -> Bool { (equation & data).count_ones() & 1 == 1 }
 
+// The masks are in rising order, and so none is there twice.
+pub spec fn is_rising(masks: [Word]) -> Bool {
+  every j in 0..masks.size {
+    every i in 0..j { masks[i] < masks[j] }
+  }
+}
+
 expect low_bits(0) == 0 and low_bits(3) == 0b111 and low_bits(64) == u64.max_value()
 expect parity(0b0111, 0b1100) and not parity(0b0111, 0b1110)
 
