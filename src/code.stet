@@ -1,5 +1,7 @@
 // Linear codes that correct one bad bit, and what such a code does when its cells leak.
-import ./word { Position, Width, Word, bit, low_bits, parity }
+part proofs/code
+
+import ./word { Position, Width, Word, bit, is_rising, low_bits, parity }
 
 pub const max_check_bits = 8
 
@@ -24,9 +26,39 @@ pub fn Fault.cell_count(self) -> Int { @data.count_ones() + @checks.count_ones()
 // labeled are equal. syndromes[i] is the set of checks that fail when data bit i alone is bad.
 pub type Code { pub readonly equations: List<Word>, syndromes: List<Checks> }
   where equations.size <= max_check_bits and syndromes.size <= word.max_bits
-  claim @equations.is_sorted()
+  claim @equations.size >= 3 and is_rising(@equations) and not @equations.has(0)
+  claim @syndromes.size >= 2 and spans(@equations, @syndromes.size)
+  claim every syndrome in @syndromes { syndrome.count_ones() >= 2 }
   claim every i, syndrome in @syndromes { not @syndromes[..i].has(syndrome) }
   claim every position, syndrome in @syndromes { syndrome == checks_of(@equations, bit(position)) }
+
+// The equations reach the last of the data bits, and go no higher.
+pub spec fn spans(equations: [Word], data_bits: Int) -> Bool {
+  (every equation in equations { equation.bit_width() <= data_bits })
+    and any equation in equations { equation.bit_width() == data_bits }
+}
+
+// Each of these data bits is in `least` equations or more, and no two are in just the same ones.
+pub spec fn tells_apart(equations: [Word], bits: Word, least: Int) -> Bool {
+  every p in 0..64 {
+    if has_bit(bits, p) {
+      equations.count(equation => has_bit(equation, p)) >= least and every q in 0..p {
+        if has_bit(bits, q) {
+          any equation in equations { has_bit(equation, p) != has_bit(equation, q) }
+        }
+      }
+    }
+  }
+}
+
+// What the spec means by a code, in whatever order its check bits are labeled.
+pub spec fn is_code(equations: [Word], data_bits: Width) -> Bool {
+  3 <= equations.size <= 8
+    and equations.all_distinct(equation => equation)
+    and not equations.has(0)
+    and spans(equations, data_bits)
+    and tells_apart(equations, low_bits(data_bits), 2)
+}
 
 pub table Flaw     | message: LogLine {
   equation_count   | "a code has 3 to 8 equations"
@@ -39,20 +71,50 @@ pub table Flaw     | message: LogLine {
 pub fn Code.new(equations: [Word]) -> Code {
   claim if succeeds { is_permutation(result.equations, equations) }
 
+  // No code is refused, so a claim about every Code covers all that the spec means by one.
+  claim every data_bits: Width {
+    if is_code(equations, data_bits) { succeeds }
+  }
+
   if CheckBits.of(equations.size) is none { fail Flaw.equation_count }
   if equations.has(0) or has_repeat(equations) { fail Flaw.wasted_check_bit }
 
   rising = equations.sorted()
   data_bits: Width = rising[rising.size - 1].bit_width()
   syndromes = List.filled_by(data_bits, position => checks_of(rising, bit(position)))
+  proof {
+    permutation_distinct(rising, equations, equation => equation)
+    permutation_has_same_items(rising, equations)
+    prove is_rising(rising)
+    prove every equation in rising { equation.bit_width() <= data_bits } by {
+      word.width_rises(equation, rising[rising.size - 1])
+    }
+
+    prove spans(rising, data_bits)
+    prove every other: Width {
+      if spans(equations, other) { other == data_bits }
+    }
+
+    syndromes_tell_apart(rising, syndromes)
+    order_is_ignored(equations, rising, low_bits(data_bits), 2)
+  }
+
   if syndromes.any(syndrome => syndrome.count_ones() < 2) { fail Flaw.unprotected_bit }
   if has_repeat(syndromes) { fail Flaw.confusable_bits }
 
+  prove data_bits >= 2 by { word.width_rises(2, rising[rising.size - 1]) }
   Code { equations: rising, syndromes }
 }
 
+// Every Code is one in the spec's sense.
+pub proof fn Code.is_valid(self) {
+  claim is_code(@equations, @shape().data_bits)
+
+  syndromes_tell_apart(@equations, @syndromes)
+}
+
 pub proof fn relabeled_codes_are_equal(a: Code, b: Code) {
-  require is_permutation(a.equations, b.equations), a.shape() == b.shape()
+  require is_permutation(a.equations, b.equations)
   claim a == b
 
   permutation_sorted(a.equations, b.equations, (x, y) => x < y)
@@ -121,8 +183,12 @@ fn checks_of(equations: [Word], data: Word) -> Checks {
     has_bit(result, i) == (i < equations.size and parity(equations[i], data))
   }
 
+  claim result.count_ones() == equations.count(equation => parity(equation, data))
+
   var checks: Checks = 0
   for at, equation in equations {
+    invariant Int(checks) < 1 << at
+    invariant checks.count_ones() == equations[..at].count(done => parity(done, data))
     invariant every i in 0..8 {
       has_bit(checks, i) == (i < at and parity(equations[i], data))
     }
@@ -134,6 +200,8 @@ fn checks_of(equations: [Word], data: Word) -> Checks {
 }
 
 fn has_repeat<T: Equal>(items: [T]) -> Bool {
+  claim result == any i, item in items { items[..i].has(item) }
+
   for i, item in items {
     if items[..i].has(item) { return true }
   }

@@ -1,3 +1,5 @@
+import ./helpers { all_labeled_codes }
+
 const hamming: List<Word> = [0b1011, 0b1101, 0b1110]
 
 test "relabeling the check bits gives the same code" {
@@ -19,6 +21,17 @@ test "equations that can't correct every bad bit are refused" {
   expect Code([0b1011, 0b0101, 0b0110]) fails :unprotected_bit
   expect Code([0b1001, 0b1010, 0b0011]) fails :unprotected_bit
   expect Code([0b011, 0b111, 0b100]) fails :confusable_bits
+}
+
+test "it accepts the same equations as giving each data bit every syndrome in turn" {
+  shape = Shape { data_bits: each(2..=4), check_bits: 3 }
+  expected = Set.of(all_labeled_codes(shape))
+  masks = word.low_bits(shape.data_bits)
+  for n in 0..1 << (3 * shape.data_bits) {
+    equations = List.filled_by(3, i => (Word(n) >> (i * shape.data_bits)) & masks)
+    is_accepted = (Code(equations).shape() == shape) catch _ { false }
+    expect is_accepted == expected.has(equations)
+  }
 }
 
 test "two leaks can make the decoder flip an uncharged bit" {

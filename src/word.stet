@@ -29,3 +29,11 @@ expect parity(0b0111, 0b1100) and not parity(0b0111, 0b1110)
 pub proof fn parity_is_linear(equation: Word, a: Word, b: Word) {
   claim parity(equation, a ^ b) == (parity(equation, a) != parity(equation, b)) by bits
 }
+
+pub proof fn parity_of_one_bit(equation: Word, position: Position) {
+  claim parity(equation, bit(position)) == has_bit(equation, position) by bits
+}
+
+pub proof fn width_rises(a: Word, b: Word) {
+  claim if a <= b { a.bit_width() <= b.bit_width() } by bits
+}

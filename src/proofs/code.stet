@@ -1,0 +1,70 @@
+// Ties the syndromes that a Code keeps to what `tells_apart` says of its equations.
+part of code
+
+proof fn syndromes_tell_apart(equations: [Word], syndromes: [Checks]) {
+  require equations.size <= max_check_bits, syndromes.size <= word.max_bits
+  require every position, syndrome in syndromes { syndrome == checks_of(equations, bit(position)) }
+  claim tells_apart(equations, low_bits(syndromes.size), 2) == every p, syndrome in syndromes {
+    syndrome.count_ones() >= 2 and not syndromes[..p].has(syndrome)
+  }
+
+  prove every p in 0..64 { has_bit(low_bits(syndromes.size), p) == (p < syndromes.size) }
+  prove every p in 0..syndromes.size {
+    syndromes[p].count_ones() == equations.count(equation => has_bit(equation, p))
+  } by {
+    syndrome_is_column(equations, p)
+  }
+
+  prove every p in 0..syndromes.size {
+    every q in 0..p {
+      (syndromes[p] != syndromes[q])
+        == any equation in equations { has_bit(equation, p) != has_bit(equation, q) }
+    }
+  } by {
+    syndromes_differ(equations, p, q)
+  }
+}
+
+proof fn syndromes_differ(equations: [Word], p: Position, q: Position) {
+  require equations.size <= max_check_bits
+  claim (checks_of(equations, bit(p)) != checks_of(equations, bit(q)))
+    == any equation in equations { has_bit(equation, p) != has_bit(equation, q) }
+
+  syndrome_is_column(equations, p)
+  syndrome_is_column(equations, q)
+  same_checks(checks_of(equations, bit(p)), checks_of(equations, bit(q)))
+  prove every i, equation in equations {
+    has_bit(checks_of(equations, bit(p)), i) == has_bit(equation, p)
+      and has_bit(checks_of(equations, bit(q)), i) == has_bit(equation, q)
+  }
+}
+
+proof fn same_checks(a: Checks, b: Checks) {
+  claim (a == b) == every i in 0..8 { has_bit(a, i) == has_bit(b, i) } by bits
+}
+
+proof fn syndrome_is_column(equations: [Word], p: Position) {
+  require equations.size <= max_check_bits
+  claim every i in 0..8 {
+    has_bit(checks_of(equations, bit(p)), i) == (i < equations.size and has_bit(equations[i], p))
+  }
+
+  claim checks_of(equations, bit(p)).count_ones()
+    == equations.count(equation => has_bit(equation, p))
+
+  prove every equation in equations { parity(equation, bit(p)) == has_bit(equation, p) } by {
+    word.parity_of_one_bit(equation, p)
+  }
+
+  count_same(equations, equation => parity(equation, bit(p)), equation => has_bit(equation, p))
+}
+
+proof fn order_is_ignored(a: [Word], b: [Word], bits: Word, least: Int) {
+  require is_permutation(a, b)
+  claim if tells_apart(a, bits, least) { tells_apart(b, bits, least) }
+
+  permutation_has_same_items(a, b)
+  prove every p in 0..64 {
+    a.count(equation => has_bit(equation, p)) == b.count(equation => has_bit(equation, p))
+  }
+}
