@@ -6,6 +6,7 @@ import ./word { Word, bit }
 pub type Percent = Int where 0 <= it <= 100
 
 pub type Chip { secret: Code, leak: Percent, rng: random.Rng }
+  claim every method { @secret == old @secret }
 
 // `leak` is the chance that each charged cell loses its charge between a write and a read.
 pub fn Chip.new(take secret: Code, leak: Percent, rng: random.Rng) -> Chip {
@@ -14,6 +15,8 @@ pub fn Chip.new(take secret: Code, leak: Percent, rng: random.Rng) -> Chip {
 
 // Writes a pattern, lets the cells leak, and returns the data that's read back after correction.
 pub fn Chip.probe(edit self, pattern: Word) -> Word {
+  claim @secret.can_give(pattern, result)
+
   fault = @draw_fault(pattern)
   @secret.read_back(pattern, fault)
 }

@@ -143,6 +143,45 @@ pub fn Code.read_back(self, written: Word, fault: Fault) -> Word {
   if @blamed_bit(written, fault) is some(blamed) { held ^ bit(blamed) } else { held }
 }
 
+// Some leak of charged cells makes a chip with this code read that back.
+pub spec fn Code.can_give(self, written: Word, read: Word) -> Bool {
+  any fault: Fault {
+    @can_leak(written, fault) and @read_back(written, fault) == read
+  }
+}
+
+pub proof fn Code.hides_a_single_leak(self, written: Word, fault: Fault) {
+  require written.bit_width() <= @shape().data_bits, fault.cell_count() <= 1
+  claim @read_back(written, fault) == written
+
+  if fault.data & written != 0 {
+    position = fault.data.trailing_zeros()
+    word.one_bit_within(fault.data, written)
+    prove fault.checks == 0
+    @flips(written, fault, position)
+  } else {
+    prove written & ~fault.data == written
+    prove ((@checks(written) & ~fault.checks) ^ @checks(written)).count_ones() <= 1
+  }
+}
+
+// All that the decoder does: if flipping one data bit makes the data agree with the check cells,
+// it flips that bit, and otherwise it leaves the data alone.
+pub proof fn Code.decodes(self, written: Word, fault: Fault) {
+  spec held = written & ~fault.data
+  spec read = @read_back(written, fault)
+  claim read == held or any position in 0..@shape().data_bits { read == held ^ bit(position) }
+  claim every position in 0..@shape().data_bits {
+    (read == held ^ bit(position))
+      == (@checks(held ^ bit(position)) == @checks(written) & ~fault.checks)
+  } by {
+    if @blamed_bit(written, fault) is not none { @correction_fits_checks(written, fault) }
+    if @checks(held ^ bit(position)) == @checks(written) & ~fault.checks {
+      @flips(written, fault, position)
+    }
+  }
+}
+
 // When the decoder blames a bit, what it gives out agrees with the check cells after the leak.
 pub proof fn Code.correction_fits_checks(self, written: Word, fault: Fault) {
   require @blamed_bit(written, fault) is not none
