@@ -2,7 +2,9 @@
 //
 // It picks equations in the order of the candidates, so it meets each set of them once, and never a
 // second time with the check bits relabeled.
-import ./code { Code, Shape }
+part proofs/pruning
+
+import ./code { Code, Shape, tells_apart }
 import ./word { Word, low_bits }
 
 // Only :complete means that the candidates make no other code.
@@ -10,7 +12,9 @@ pub type Ending = complete | more_codes | out_of_steps
 pub data Assembly { codes: List<Code>, ending: Ending }
 
 // Data bits that the equations so far don't tell apart, and how many of those they're in.
-data Group { members: Word, equation_count: Int }
+data Group { members: Word, equation_count: Size }
+
+type EquationsLeft = Int where 0 <= it < code.max_check_bits
 
 type Search {
   check_bits: Int,
@@ -70,10 +74,34 @@ fn Search.extend(edit self, pool: [Word], groups: [Group]) -> Ending {
   :complete
 }
 
+// With these further equations, each bit of each group is in two or more, and is told from the
+// rest.
+spec fn resolves(equations: [Word], groups: [Group]) -> Bool {
+  every group in groups {
+    tells_apart(equations, group.members, 2 - group.equation_count)
+  }
+}
+
 // Leaves out the bits that need nothing more: those that are alone, and in two equations.
 fn split_all(groups: [Group], equation: Word) -> List<Group> {
+  claim every rest: List<Word> {
+    resolves(rest, result) == resolves([equation] + rest, groups)
+  }
+
   var parts = List<Group>()
-  for group in groups {
+  for at, group in groups {
+    invariant every rest: List<Word> {
+      resolves(rest, parts) == resolves([equation] + rest, groups[..at])
+    }
+
+    prove every rest: List<Word> {
+      tells_apart([equation] + rest, group.members, 2 - group.equation_count)
+        == (tells_apart(rest, group.members & equation, 1 - group.equation_count)
+          and tells_apart(rest, group.members & ~equation, 2 - group.equation_count))
+    } by {
+      splits_at([equation] + rest, 0, group.members, 2 - group.equation_count)
+    }
+
     for part in group.split(equation) {
       if not part.has_room(0) { parts.push(part) }
     }
@@ -89,13 +117,40 @@ fn Group.split(self, equation: Word) -> [Group; 2] {
   ]
 }
 
-fn Group.can_split(self, equation: Word, equations_left: Int) -> Bool {
+fn Group.can_split(self, equation: Word, equations_left: EquationsLeft) -> Bool {
+  // Pruning is safe: an equation is never refused if some others could resolve the group with it.
+  claim every equations: List<Word> {
+    if equations.size == equations_left + 1
+        and equations.has(equation)
+        and resolves(equations, [self]) {
+      result
+    }
+  } by {
+    if equations.find(equation) is some(at) {
+      splits_at(equations, at, @members, 2 - @equation_count)
+      needs_room(equations.without(at), @members & equation, 1 - @equation_count)
+      needs_room(equations.without(at), @members & ~equation, 2 - @equation_count)
+    }
+  }
+
+  // The last equation is only accepted if it leaves nothing to do.
+  claim if result and equations_left == 0 { resolves([equation], [self]) } by {
+    splits_at([equation], 0, @members, 2 - @equation_count)
+  }
+
   @split(equation).all(part => part.has_room(equations_left))
 }
 
 // Each member needs its own subset of the equations that are left, and one that's large enough to
 // put it in two equations in all.
-fn Group.has_room(self, equations_left: Int) -> Bool {
+fn Group.has_room(self, equations_left: EquationsLeft) -> Bool {
+  claim result == (@members.count_ones() <= room(equations_left, 2 - @equation_count))
+  claim if result and equations_left == 0 {
+    every equations: List<Word> { tells_apart(equations, @members, 2 - @equation_count) }
+  } by {
+    word.at_most_one_bit(@members)
+  }
+
   too_small = match @equation_count {
     0 => 1 + equations_left
     1 => 1

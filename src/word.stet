@@ -43,3 +43,22 @@ pub proof fn one_bit_within(cell: Word, cells: Word) {
   claim cell.trailing_zeros() < cells.bit_width() and cell.count_ones() == 1 by bits
   claim (cells & ~cell) ^ bit(cell.trailing_zeros()) == cells by bits
 }
+
+pub proof fn at_most_one_bit(bits: Word) {
+  claim (bits.count_ones() == 0) == every p in 0..64 { not has_bit(bits, p) } by bits
+  claim (bits.count_ones() <= 1) == every p in 0..64 {
+    every q in 0..64 { not (q < p and has_bit(bits, p) and has_bit(bits, q)) }
+  } by bits
+}
+
+pub proof fn halves(bits: Word, mask: Word) {
+  claim every p in 0..64 {
+    has_bit(bits & mask, p) == (has_bit(bits, p) and has_bit(mask, p))
+  }
+
+  claim every p in 0..64 {
+    has_bit(bits & ~mask, p) == (has_bit(bits, p) and not has_bit(mask, p))
+  }
+
+  claim bits.count_ones() == (bits & mask).count_ones() + (bits & ~mask).count_ones()
+}
