@@ -2,10 +2,10 @@
 //
 // It picks equations in the order of the candidates, so it meets each set of them once, and never a
 // second time with the check bits relabeled.
-part proofs/pruning
+part proofs/pruning, proofs/search
 
-import ./code { Code, Shape, tells_apart }
-import ./word { Word, low_bits }
+import ./code { CheckBits, Code, Shape, relabeled_codes_are_equal, tells_apart }
+import ./word { Word, is_rising, low_bits }
 
 // Only :complete means that the candidates make no other code.
 pub type Ending = complete | more_codes | out_of_steps
@@ -17,27 +17,45 @@ data Group { members: Word, equation_count: Size }
 type EquationsLeft = Int where 0 <= it < code.max_check_bits
 
 type Search {
-  check_bits: Int,
+  check_bits: CheckBits,
   max_codes: Int,
   steps_left: Size,
   chosen: List<Word> = [],
   codes: List<Code> = [],
 }
+  claim @codes.size <= @max_codes and @codes.all_distinct(code => code)
 
-// The candidates have to be different masks of the shape's data bits. Each time that one is tried
-// for a check bit takes a step.
+// Each time that a candidate is tried for a check bit takes a step.
 pub fn assemble(
   shape: Shape,
   candidates: [Word],
   max_codes: Int,
   edit steps_left: Size,
 ) -> Assembly {
-  claim every code in result.codes { is_made_of(code, candidates) }
+  proved require is_rising(candidates), max_codes >= 0
+  proved require every mask in candidates { mask.bit_width() <= shape.data_bits }
+  claim every code in result.codes { code.shape() == shape and is_made_of(code, candidates) }
+  claim result.codes.all_distinct(code => code)
+  claim if result.ending is :complete {
+    every code: Code {
+      if code.shape() == shape and is_made_of(code, candidates) { result.codes.has(code) }
+    }
+  }
+
+  claim result.codes.size <= max_codes and steps_left <= old steps_left
   claim if result.ending is :more_codes { result.codes.size == max_codes }
 
   var search = Search { check_bits: shape.check_bits, max_codes, steps_left }
   everything = Group { members: low_bits(shape.data_bits), equation_count: 0 }
-  ending = search.extend(candidates.filter(mask => mask != 0), [everything])
+  pool = candidates.filter(mask => mask != 0)
+  prove every code: Code {
+    is_below(code, shape.check_bits, [], pool, [everything])
+      == (code.shape() == shape and is_made_of(code, candidates))
+  } by {
+    root_has_every_code(code, shape, candidates, pool, everything)
+  }
+
+  ending = search.extend(pool, [everything])
   steps_left = search.steps_left
   Assembly { codes: search.codes, ending }
 }
@@ -46,16 +64,47 @@ pub spec fn is_made_of(code: Code, masks: [Word]) -> Bool {
   every equation in code.equations { masks.has(equation) }
 }
 
+// The code is in this branch of the search: it starts with the chosen equations, and the rest come
+// from the pool and resolve the groups.
+spec fn is_below(
+  code: Code,
+  check_bits: Int,
+  chosen: [Word],
+  pool: [Word],
+  groups: [Group],
+) -> Bool {
+  code.equations.size == check_bits
+    and chosen.is_prefix_of(code.equations)
+    and (every equation in code.equations[chosen.size..] { pool.has(equation) })
+    and resolves(code.equations[chosen.size..], groups)
+}
+
 // Finds each way to finish the chosen equations with others from the pool.
 fn Search.extend(edit self, pool: [Word], groups: [Group]) -> Ending {
-  claim @chosen == old @chosen and @max_codes == old @max_codes
-  claim every code in @codes { (old @codes).has(code) or is_made_of(code, @chosen + pool) }
+  proved require is_rising(@chosen + pool), @chosen.size <= @check_bits
+  proved require if @chosen.size == @check_bits { resolves([], groups) }
+  proved require every code in @codes { not @chosen.is_prefix_of(code.equations) }
+  claim @chosen == old @chosen and @max_codes == old @max_codes and @check_bits == old @check_bits
+  claim @steps_left <= old @steps_left
+  claim (old @codes).is_prefix_of(@codes)
+  claim every code in @codes {
+    (old @codes).has(code) or is_below(code, @check_bits, @chosen, pool, groups)
+  }
+
+  claim if result is :complete {
+    every code: Code {
+      if is_below(code, @check_bits, @chosen, pool, groups) { @codes.has(code) }
+    }
+  }
+
   claim if result is :more_codes { @codes.size == @max_codes }
 
   needed = @check_bits - @chosen.size
   if needed == 0 {
     if @codes.size == @max_codes { return :more_codes }
-    @codes.push(Code(@chosen) catch _ { panic("equations that leave no group make a code") })
+    found = Code(@chosen) catch _ { panic("equations that leave no group make a code") }
+    proof leaf_has_one_code(found, @chosen, pool, groups)
+    @codes.push(found)
     return :complete
   }
 
@@ -64,11 +113,55 @@ fn Search.extend(edit self, pool: [Word], groups: [Group]) -> Ending {
 
   // The order of a code's equations doesn't matter, so one that can't come next can't come later.
   viable = pool.filter(equation => groups.all(group => group.can_split(equation, needed - 1)))
-  for i in 0..=viable.size - needed {
+  spec chosen = @chosen
+  prove is_rising(chosen + viable)
+  prove every code: Code {
+    is_below(code, @check_bits, chosen, pool, groups)
+      == is_below(code, @check_bits, chosen, viable, groups)
+  } by {
+    if is_below(code, @check_bits, chosen, pool, groups) {
+      prove every equation in code.equations[chosen.size..] { viable.has(equation) }
+    }
+  }
+
+  for i in 0..viable.size - needed + 1 {
+    invariant @chosen == chosen and @max_codes == old @max_codes and @check_bits == old @check_bits
+    invariant @steps_left <= old @steps_left and (old @codes).is_prefix_of(@codes)
+    invariant every code in @codes {
+      (old @codes).has(code)
+        or (is_below(code, @check_bits, chosen, viable, groups)
+          and viable[..i].has(code.equations[chosen.size]))
+    }
+
+    invariant every code: Code {
+      if is_below(code, @check_bits, chosen, viable, groups)
+          and viable[..i].has(code.equations[chosen.size]) {
+        @codes.has(code)
+      }
+    }
+
+    parts = split_all(groups, viable[i])
+    prove every code: Code {
+      is_below(code, @check_bits, chosen + [viable[i]], viable[i + 1..], parts)
+        == (is_below(code, @check_bits, chosen, viable, groups)
+          and code.equations[chosen.size] == viable[i])
+    } by {
+      branches(code, @check_bits, chosen, viable, groups, i, parts)
+    }
+
+    proof still_rising(chosen, viable, i)
     @chosen.push(viable[i])
-    ending = @extend(viable[i + 1..], split_all(groups, viable[i]))
+    ending = @extend(viable[i + 1..], parts)
     _ = @chosen.pop()
     if ending is not :complete { return ending }
+  }
+
+  prove every code: Code {
+    if is_below(code, @check_bits, chosen, viable, groups) {
+      needed <= viable.size and viable[..viable.size - needed + 1].has(code.equations[chosen.size])
+    }
+  } by {
+    starts_early(code.equations[chosen.size..], viable)
   }
 
   :complete

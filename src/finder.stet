@@ -85,6 +85,7 @@ pub fn find_code(
 }
 
 fn surviving_codes(sieve: Sieve, shape: Shape, max_codes: Int, edit steps_left: Size) -> Assembly {
+  proved require sieve.width == shape.data_bits, max_codes >= 0
   proved require every clue in sieve.clues { clue.width() <= sieve.width }
   claim every code in result.codes { explains_all(code, sieve.clues) }
   claim if result.ending is :more_codes { result.codes.size == max_codes }
