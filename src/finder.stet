@@ -32,7 +32,15 @@ pub fn find_code(
   edit rng: random.Rng,
   probe: fn(Word) -> Word,
 ) -> Finding {
-  claim every code in result.codes { explains_all(code, result.sieve.clues) }
+  claim every code in result.codes { is_survivor(code, shape, result.sieve.clues) }
+  claim result.codes.all_distinct(code => code)
+
+  // "Only one code" and "exactly N codes" are true of all codes, and not just of those it tried.
+  claim if result.verdict is :only_code | :tied {
+    has_every_survivor(result.codes, shape, result.sieve.clues)
+  }
+
+  claim if result.verdict is :tied { result.codes.size >= 2 }
 
   // A code is only called the only one if a search ran to its end, and found no other.
   claim if result.verdict is :only_code {
@@ -40,10 +48,18 @@ pub fn find_code(
       and last surviving_codes returned Assembly { ending: :complete, codes: [_] }
   }
 
+  claim result.reads <= budget.reads
+    and result.steps <= budget.steps
+    and result.codes.size <= budget.codes
+  claim if result.verdict is :tied | :out_of_reads { result.reads == budget.reads }
+
   var sieve = Sieve(), reads: Size = 0, steps_left = budget.steps, codes = List<Code>()
   var verdict = Verdict.out_of_reads
   loop {
     invariant every clue in sieve.clues { clue.width() <= shape.data_bits }
+    invariant every code in codes { is_survivor(code, shape, sieve.clues) }
+    invariant codes.size <= 2 and codes.all_distinct(code => code)
+    invariant verdict is :out_of_reads and reads <= budget.reads
 
     while sieve.width < shape.data_bits and sieve.candidates.size <= crowd_size { sieve.widen() }
 
@@ -87,8 +103,17 @@ pub fn find_code(
 fn surviving_codes(sieve: Sieve, shape: Shape, max_codes: Int, edit steps_left: Size) -> Assembly {
   proved require sieve.width == shape.data_bits, max_codes >= 0
   proved require every clue in sieve.clues { clue.width() <= sieve.width }
-  claim every code in result.codes { explains_all(code, sieve.clues) }
+  claim every code in result.codes { is_survivor(code, shape, sieve.clues) }
+  claim result.codes.all_distinct(code => code)
+  claim if result.ending is :complete { has_every_survivor(result.codes, shape, sieve.clues) }
+  claim result.codes.size <= max_codes and steps_left <= old steps_left
   claim if result.ending is :more_codes { result.codes.size == max_codes }
+
+  prove every code: Code {
+    if is_survivor(code, shape, sieve.clues) { assembly.is_made_of(code, sieve.candidates) }
+  } by {
+    prove every equation in code.equations { equation & word.low_bits(sieve.width) == equation }
+  }
 
   assemble(shape, sieve.candidates, max_codes, edit steps_left)
 }
@@ -97,7 +122,13 @@ fn surviving_codes(sieve: Sieve, shape: Shape, max_codes: Int, edit steps_left: 
 fn learn(clue: Clue, edit sieve: Sieve, edit codes: List<Code>) {
   proved require every code in codes { explains_all(code, sieve.clues) }
   claim every code in codes { explains_all(code, sieve.clues) }
-  claim every other in sieve.clues { other == clue or (old sieve.clues).has(other) }
+  claim every other: Clue {
+    sieve.clues.has(other) == (other == clue or (old sieve.clues).has(other))
+  }
+
+  claim every code in codes { (old codes).has(code) }
+  claim if (old codes).all_distinct(code => code) { codes.all_distinct(code => code) }
+  claim codes.size <= old codes.size and sieve.width == old sieve.width
 
   sieve.add(clue)
   codes.retain(code => clue.is_explained_by(code))
@@ -106,6 +137,16 @@ fn learn(clue: Clue, edit sieve: Sieve, edit codes: List<Code>) {
 fn is_worth_assembling(sieve: Sieve, shape: Shape) -> Bool {
   sieve.width == shape.data_bits
     and sieve.candidates.size <= candidates_per_check_bit * shape.check_bits
+}
+
+pub spec fn is_survivor(code: Code, shape: Shape, clues: Set<Clue>) -> Bool {
+  code.shape() == shape and explains_all(code, clues)
+}
+
+spec fn has_every_survivor(codes: [Code], shape: Shape, clues: Set<Clue>) -> Bool {
+  every code: Code {
+    if is_survivor(code, shape, clues) { codes.has(code) }
+  }
 }
 
 spec fn explains_all(code: Code, clues: Set<Clue>) -> Bool {
