@@ -8,8 +8,26 @@ pub data Clue { written: Word, read: Word } where (read & ~written).is_power_of_
 // Returns none if no uncharged bit was flipped.
 pub fn observe(written: Word, read: Word) -> Clue? {
   claim (result is none) == (read | written == written)
+  claim if result is some(clue) { clue.written == written and clue.read == read }
+  claim if result is some(clue) {
+    every code: Code {
+      if code.can_give(written, read) {
+        every equation in code.equations { clue.allows(equation) }
+      }
+    }
+  }
 
-  if read & ~written == 0 { none } else { Clue { written, read } }
+  if read & ~written == 0 { return none }
+  clue = Clue { written, read }
+  prove every code: Code {
+    every fault: Fault {
+      if code.read_back(written, fault) == read { clue.is_explained_by(code) }
+    }
+  } by {
+    clue.spares_its_source(code, fault)
+  }
+
+  clue
 }
 
 pub fn Clue.flipped_bit(self) -> Position { (@read & ~@written).trailing_zeros() }
@@ -25,6 +43,8 @@ pub fn Clue.allows(self, equation: Word) -> Bool {
 }
 
 pub fn Clue.is_explained_by(self, code: Code) -> Bool {
+  claim result == every equation in code.equations { @allows(equation) }
+
   code.equations.all(equation => @allows(equation))
 }
 
@@ -41,12 +61,20 @@ pub proof fn Clue.has_a_cause(self, code: Code) {
   require @is_explained_by(code), @width() <= code.shape().data_bits
   claim code.can_leak(@written, @cause(code)) and code.read_back(@written, @cause(code)) == @read
 
-  prove code.checks(@read) & ~code.checks(@written) == 0
+  code.charges_no_more(@read, @written)
   prove @read ^ bit(@flipped_bit()) == @written & @read and @flipped_bit() < @width() by bits
 
   prove (@written & ~@cause(code).data) ^ bit(@flipped_bit()) == @read
 
   code.flips(@written, @cause(code), @flipped_bit())
+}
+
+pub proof fn Clue.is_given_by(self, code: Code) {
+  require every equation in code.equations { @allows(equation) }
+  require @width() <= code.shape().data_bits
+  claim code.can_give(@written, @read)
+
+  @has_a_cause(code)
 }
 
 spec fn Clue.cause(self, code: Code) -> Fault {

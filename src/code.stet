@@ -145,6 +145,7 @@ pub fn Code.read_back(self, written: Word, fault: Fault) -> Word {
 
 // Some leak of charged cells makes a chip with this code read that back.
 pub spec fn Code.can_give(self, written: Word, read: Word) -> Bool {
+  opaque
   any fault: Fault {
     @can_leak(written, fault) and @read_back(written, fault) == read
   }
@@ -200,6 +201,15 @@ pub proof fn Code.flips(self, written: Word, fault: Fault, position: Position) {
 
   @checks_are_linear(written & ~fault.data, bit(position))
   prove @syndromes[position] == (@checks(written) & ~fault.checks) ^ @checks(written & ~fault.data)
+}
+
+pub proof fn Code.charges_no_more(self, a: Word, b: Word) {
+  require every equation in @equations { parity(equation, b) or not parity(equation, a) }
+  claim @checks(a) & ~@checks(b) == 0
+
+  prove every i in 0..8 { has_bit(@checks(b), i) or not has_bit(@checks(a), i) }
+
+  same_checks(@checks(a) & ~@checks(b), 0)
 }
 
 proof fn Code.checks_are_linear(self, a: Word, b: Word) {

@@ -33,7 +33,12 @@ pub fn find_code(
   probe: fn(Word) -> Word,
 ) -> Finding {
   claim every code in result.codes { is_survivor(code, shape, result.sieve.clues) }
+  claim every code in result.codes { gives_all_observed(code) }
   claim result.codes.all_distinct(code => code)
+
+  // Each wrong correction that's observed is recorded, and no code that gave them all is ruled out.
+  claim has_each_observation(result.sieve.clues)
+  claim spares_sources(result.sieve.clues)
 
   // "Only one code" and "exactly N codes" are true of all codes, and not just of those it tried.
   claim if result.verdict is :only_code | :tied {
@@ -48,25 +53,30 @@ pub fn find_code(
       and last surviving_codes returned Assembly { ending: :complete, codes: [_] }
   }
 
-  claim result.reads <= budget.reads
-    and result.steps <= budget.steps
-    and result.codes.size <= budget.codes
+  // The budget is kept, and the reads are only said to have run out if they did.
+  claim observe.calls.size == result.reads <= budget.reads
+  claim result.steps <= budget.steps and result.codes.size <= budget.codes
   claim if result.verdict is :tied | :out_of_reads { result.reads == budget.reads }
 
   var sieve = Sieve(), reads: Size = 0, steps_left = budget.steps, codes = List<Code>()
   var verdict = Verdict.out_of_reads
   loop {
     invariant every clue in sieve.clues { clue.width() <= shape.data_bits }
-    invariant every code in codes { is_survivor(code, shape, sieve.clues) }
+    invariant every code in codes { code.shape() == shape }
+    invariant every code in codes { explains_all(code, sieve.clues) }
+    invariant has_each_observation(sieve.clues)
+    invariant spares_sources(sieve.clues)
+    invariant observe.calls.size == reads
     invariant codes.size <= 2 and codes.all_distinct(code => code)
     invariant verdict is :out_of_reads and reads <= budget.reads
 
-    while sieve.width < shape.data_bits and sieve.candidates.size <= crowd_size { sieve.widen() }
+    widen_while_thin(edit sieve, shape)
 
     // While two rival codes still stand, there's no need to search again.
     if codes.size < 2 and is_worth_assembling(sieve, shape) {
       found = surviving_codes(sieve, shape, 2, edit steps_left)
       codes = found.codes
+      prove every code in codes { code.shape() == shape and explains_all(code, sieve.clues) }
       if found.ending is :out_of_steps {
         verdict = :out_of_steps
         break
@@ -85,6 +95,10 @@ pub fn find_code(
     if observe(pattern, probe(pattern)) is some(clue) {
       if clue.width() > shape.data_bits { panic("the chip is wider than its shape") }
       learn(clue, edit sieve, edit codes)
+      prove every code in codes { code.shape() == shape }
+      prove every code in codes { explains_all(code, sieve.clues) }
+      prove has_each_observation(sieve.clues)
+      prove spares_sources(sieve.clues)
     }
   }
 
@@ -97,7 +111,19 @@ pub fn find_code(
   }
 
   codes.truncate(budget.codes)
+  prove every code in codes {
+    every clue in sieve.clues { code.can_give(clue.written, clue.read) }
+  } by {
+    clue.is_given_by(code)
+  }
+
   Finding { verdict, codes, sieve, reads, steps: budget.steps - steps_left }
+}
+
+fn widen_while_thin(edit sieve: Sieve, shape: Shape) {
+  claim identical(sieve.clues, old sieve.clues)
+
+  while sieve.width < shape.data_bits and sieve.candidates.size <= crowd_size { sieve.widen() }
 }
 
 fn surviving_codes(sieve: Sieve, shape: Shape, max_codes: Int, edit steps_left: Size) -> Assembly {
@@ -126,7 +152,14 @@ fn learn(clue: Clue, edit sieve: Sieve, edit codes: List<Code>) {
     sieve.clues.has(other) == (other == clue or (old sieve.clues).has(other))
   }
 
+  claim every code: Code {
+    explains_all(code, sieve.clues)
+      == (explains_all(code, old sieve.clues)
+        and every equation in code.equations { clue.allows(equation) })
+  }
+
   claim every code in codes { (old codes).has(code) }
+
   claim if (old codes).all_distinct(code => code) { codes.all_distinct(code => code) }
   claim codes.size <= old codes.size and sieve.width == old sieve.width
 
@@ -139,7 +172,7 @@ fn is_worth_assembling(sieve: Sieve, shape: Shape) -> Bool {
     and sieve.candidates.size <= candidates_per_check_bit * shape.check_bits
 }
 
-pub spec fn is_survivor(code: Code, shape: Shape, clues: Set<Clue>) -> Bool {
+spec fn is_survivor(code: Code, shape: Shape, clues: Set<Clue>) -> Bool {
   code.shape() == shape and explains_all(code, clues)
 }
 
@@ -149,6 +182,28 @@ spec fn has_every_survivor(codes: [Code], shape: Shape, clues: Set<Clue>) -> Boo
   }
 }
 
-spec fn explains_all(code: Code, clues: Set<Clue>) -> Bool {
-  every clue in clues { clue.is_explained_by(code) }
+spec fn has_each_observation(clues: Set<Clue>) -> Bool {
+  every observe(written, read) returned seen {
+    read | written == written
+      or (seen is some(clue) and clue.written == written and clue.read == read and clues.has(clue))
+  }
+}
+
+// For each wrong correction that has been observed, some leak makes this code give it.
+pub spec fn gives_all_observed(code: Code) -> Bool {
+  every observe(written, read) returned _ {
+    read | written == written or code.can_give(written, read)
+  }
+}
+
+pub spec fn spares_sources(clues: Set<Clue>) -> Bool {
+  every code: Code {
+    if gives_all_observed(code) { explains_all(code, clues) }
+  }
+}
+
+pub spec fn explains_all(code: Code, clues: Set<Clue>) -> Bool {
+  every clue in clues {
+    every equation in code.equations { clue.allows(equation) }
+  }
 }

@@ -5,6 +5,8 @@ import cli
 import io
 import random
 import ./chip { Chip }
+import ./clue
+import ./code { Code }
 import ./diagnosis { Failure }
 import ./finder { Finding }
 import ./options { Options }
@@ -23,9 +25,7 @@ fn run(given: Options) -> Outcome {
   shape = secret.shape()
   given_failure = given.given_failure(shape)
 
-  var memory = Chip(secret, given.leak, random.stream(given.seed, Int(Stream.leaks)))
-  var test_rng = random.stream(given.seed, Int(Stream.tests))
-  finding = finder.find_code(shape, given.budget(), edit test_rng, pattern => memory.probe(pattern))
+  finding = investigate(secret, given)
 
   heading = "Chip: {shape.data_bits} data bits, {shape.check_bits} hidden check bits, {given.leak}% leak, seed {given.seed}.\n"
   var sections: List<Text> = [heading + report.summary(finding, shape)]
@@ -40,6 +40,33 @@ fn run(given: Options) -> Outcome {
   }
 
   Outcome { text: sections.join("\n"), is_settled: finding.verdict is :only_code }
+}
+
+// Sets the finder to work on a chip with this secret.
+fn investigate(secret: Code, given: Options) -> Finding {
+  // The finder observes just what the chip gives, so its claims are about the chip's real reads.
+  claim after Chip.probe(_, written) returned read { clue.observe(written, read) returned _ }
+  claim Chip.probe.calls.size == clue.observe.calls.size
+  claim every clue.observe(written, read) returned _ { secret.can_give(written, read) }
+
+  // Under each proposed code, some leak causes each wrong correction that the chip made.
+  claim every Chip.probe(_, written) returned read {
+    read | written == written or every code in result.codes { code.can_give(written, read) }
+  }
+
+  // The chip's code is never ruled out.
+  claim finder.gives_all_observed(secret)
+    and finder.explains_all(secret, result.sieve.clues)
+    and (if result.verdict is :only_code { result.codes == [secret] })
+    and (if result.verdict is :tied { result.codes.has(secret) })
+
+  var memory = Chip(secret, given.leak, random.stream(given.seed, Int(Stream.leaks)))
+  var rng = random.stream(given.seed, Int(Stream.tests))
+  finding = finder.find_code(secret.shape(), given.budget(), edit rng, bits => memory.probe(bits))
+  prove finder.gives_all_observed(secret)
+  prove finder.explains_all(secret, finding.sieve.clues)
+  prove if finding.verdict is :only_code | :tied { finding.codes.has(secret) }
+  finding
 }
 
 fn last_wrong_correction(finding: Finding) -> Failure? {
