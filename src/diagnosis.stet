@@ -11,10 +11,22 @@ pub fn raw_faults(code: Code, failure: Failure) -> List<Fault> {
     if failure.is_caused_by(code, fault) { result.has(fault) }
   }
 
+  claim result.all_distinct(fault => fault)
+
   // The decoder flips one data bit at most, so the cells held what was read, or one bit off it.
   var faults = faults_leaving(code, failure, failure.read)
+  prove every fault in faults { fault.data == failure.written ^ failure.read }
+  prove every later in 0..64 {
+    failure.written ^ (failure.read ^ bit(later)) != failure.written ^ failure.read
+  }
+
   for flipped in 0..code.shape().data_bits {
     invariant every fault in faults { failure.is_caused_by(code, fault) }
+    invariant faults.all_distinct(fault => fault)
+    invariant every fault in faults {
+      every later in flipped..64 { fault.data != failure.written ^ (failure.read ^ bit(later)) }
+    }
+
     invariant every fault: Fault {
       if failure.is_caused_by(code, fault)
           and (code.blamed_bit(failure.written, fault) else -1) < flipped {
@@ -22,7 +34,18 @@ pub fn raw_faults(code: Code, failure: Failure) -> List<Fault> {
       }
     }
 
-    faults.append(faults_leaving(code, failure, failure.read ^ bit(flipped)))
+    more = faults_leaving(code, failure, failure.read ^ bit(flipped))
+    prove every fault in more {
+      fault.data == failure.written ^ (failure.read ^ bit(flipped))
+    }
+
+    prove every fault in more { not faults.has(fault) }
+    prove every later in flipped + 1..64 {
+      failure.written ^ (failure.read ^ bit(later))
+        != failure.written ^ (failure.read ^ bit(flipped))
+    }
+
+    faults.append(more)
   }
 
   faults.sort_by(fault => (fault.cell_count(), fault.data, fault.checks))
@@ -36,8 +59,11 @@ fn faults_leaving(code: Code, failure: Failure, held: Word) -> List<Fault> {
       == (fault.data == failure.written ^ held and failure.is_caused_by(code, fault))
   }
 
+  claim result.all_distinct(fault => fault)
+
   var faults = List<Fault>()
   for checks in 0..256 {
+    invariant faults.all_distinct(fault => fault)
     invariant every fault: Fault {
       faults.has(fault)
         == (fault.checks < checks
