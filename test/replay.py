@@ -1,8 +1,14 @@
 #!/usr/bin/env python3
 """Checks what the built program prints against a separate model of the chip."""
 import os
+import random
 import re
 import subprocess
+
+SHAPES = [(8, 4), (16, 5), (32, 6), (57, 6), (64, 7), (64, 8)]
+
+# With up to this many charged data cells, every possible leak is tried.
+FEW_CELLS = 8
 
 
 def run(arguments):
@@ -41,18 +47,50 @@ def can_cause(code, written, read):
                for kept in range(charged + 1) if kept & charged == kept)
 
 
-def check_faults(text, codes):
-    written, read = (int(n, 16) for n in re.search(r"Failure: wrote (\w+), read (\w+)", text).groups())
-    for code, section in zip(codes, text.split("  Under code")[1:], strict=True):
-        faults = section.splitlines()[1:]
-        assert faults, text
-        for fault in faults:
-            cells = {"d": written, "c": encode(code, written)}
-            for name in fault.split():
-                cell = 1 << int(name[1:])
-                assert cells[name[0]] & cell, text
-                cells[name[0]] ^= cell
-            assert decode(code, cells["d"], cells["c"]) == read, text
+def positions(cells):
+    return [position for position in range(cells.bit_length()) if cells >> position & 1]
+
+
+def subsets(cells):
+    found = [0]
+    for position in positions(cells):
+        found += [subset | 1 << position for subset in found]
+    return found
+
+
+def all_faults(code, written, read):
+    """Names the cells of every leak that causes the failure, those with the fewest first."""
+    if written.bit_count() <= FEW_CELLS:
+        kept_data = subsets(written)
+    else:
+        # There are too many leaks to try, but `decode` changes one bit at most.
+        near = [read] + [read ^ 1 << position for position in range(len(code))]
+        kept_data = [data for data in near if data & written == data]
+    charged = encode(code, written)
+    leaks = [(written ^ data, charged ^ checks) for data in kept_data for checks in subsets(charged)
+             if decode(code, data, checks) == read]
+    leaks.sort(key=lambda leak: (leak[0].bit_count() + leak[1].bit_count(), leak))
+    return [" ".join([f"d{n}" for n in positions(data)] + [f"c{n}" for n in positions(checks)])
+            for data, checks in leaks]
+
+
+def failure_in(text):
+    return tuple(int(n, 16) for n in re.search(r"Failure: wrote (\w+), read (\w+)", text).groups())
+
+
+def check_faults(text, codes, may_be_impossible=False):
+    """Returns how many faults were printed, which have to be all that there are."""
+    written, read = failure_in(text)
+    sections = re.split(r"  Under code \d+, ", text)[1:]
+    total = 0
+    for code, section in zip(codes, sections, strict=True):
+        faults = all_faults(code, written, read)
+        assert faults or may_be_impossible, text
+        lead = {0: "no leak could cause it.", 1: "these cells leaked:"}.get(
+            len(faults), f"one of these {len(faults)} sets of cells leaked:")
+        assert section.splitlines() == [lead] + [f"    {fault}" for fault in faults], (text, faults)
+        total += len(faults)
+    return total
 
 
 def check(arguments):
@@ -65,7 +103,7 @@ def check(arguments):
     return text, codes
 
 
-for data_bits, check_bits in [(8, 4), (16, 5), (32, 6), (57, 6), (64, 7), (64, 8)]:
+for data_bits, check_bits in SHAPES:
     for seed in range(5):
         chip = f"--data-bits {data_bits} --check-bits {check_bits} --seed {seed}"
         text, codes = check(chip)
@@ -75,3 +113,19 @@ for data_bits, check_bits in [(8, 4), (16, 5), (32, 6), (57, 6), (64, 7), (64, 8
         reads = int(re.search(r"Tests: ([\d,]+)", text)[1].replace(",", ""))
         text, _ = check(f"{chip} --reads {reads - 5} --failure ff 0")
         assert "\nNot settled" in text and "only" not in text, text
+
+# Failures of every sort, on the same chips: with few or many cells charged, and possible or not.
+rng = random.Random(1)
+counts = set()
+for data_bits, check_bits in SHAPES:
+    chip = f"--data-bits {data_bits} --check-bits {check_bits}"
+    _, _, [code] = run(chip)
+    for charged in [1, 2, 5, FEW_CELLS, data_bits - 1, data_bits]:
+        written = sum(1 << position for position in rng.sample(range(data_bits), charged))
+        kept = written & rng.getrandbits(data_bits)
+        leaked = decode(code, kept, encode(code, written) & rng.getrandbits(check_bits))
+        for read in {0, leaked, written ^ 1, written ^ 1 << data_bits - 1} - {written}:
+            text, _, codes = run(f"{chip} --failure {written:x} {read:x}")
+            assert failure_in(text) == (written, read), text
+            counts.add(check_faults(text, codes, may_be_impossible=read != leaked))
+assert {0, 1} <= counts and max(counts) > 50, counts  # Each wording was met, and a long list.
