@@ -1,5 +1,6 @@
 #!/usr/bin/env python3
 """Checks what the built program prints against a separate model of the chip."""
+import itertools
 import os
 import random
 import re
@@ -22,10 +23,21 @@ def run(arguments):
     codes = []
     for section in text.split("\n\n"):
         if section.startswith("Code"):
-            rows = [line.split()[2][::-1] for line in section.splitlines()[1:]]
+            lines = [line.split() for line in section.splitlines()[1:]]
+            rows = [row[::-1] for _, _, row in lines]
+            for check, ((name, mask, _), row) in enumerate(zip(lines, rows)):
+                marked = [position for position, mark in enumerate(row) if mark == "#"]
+                assert name == f"c{check}" and positions(int(mask, 16)) == marked, text
             codes.append([sum(1 << check for check, mark in enumerate(column) if mark == "#")
                           for column in zip(*rows)])
+    assert len({equations(code) for code in codes}) == len(codes), text
     return text, clues, codes
+
+
+def equations(code):
+    """Returns the code's masks as a set, which is the same however its check bits are labeled."""
+    return frozenset(sum((syndrome >> check & 1) << position for position, syndrome in enumerate(code))
+                     for check in range(max(code).bit_length()))
 
 
 def encode(code, data):
@@ -129,3 +141,30 @@ for data_bits, check_bits in SHAPES:
             assert failure_in(text) == (written, read), text
             counts.add(check_faults(text, codes, may_be_impossible=read != leaked))
 assert {0, 1} <= counts and max(counts) > 50, counts  # Each wording was met, and a long list.
+
+
+def usable_syndromes(check_bits):
+    return [syndrome for syndrome in range(1 << check_bits) if syndrome.bit_count() >= 2]
+
+
+# The code that's printed as the only one is the secret that the model chose.
+for data_bits, check_bits in SHAPES:
+    secret = equations(rng.sample(usable_syndromes(check_bits), data_bits))
+    text, codes = check("--secret " + ",".join(f"{mask:x}" for mask in secret))
+    assert "\nSettled" in text and [equations(code) for code in codes] == [secret], text
+
+# "Only one" and "exactly N" agree with trying every code, after each of the first reads.
+for data_bits, check_bits in [(3, 3), (4, 3), (3, 5), (4, 4), (5, 4)]:
+    labeled = itertools.permutations(usable_syndromes(check_bits), data_bits)
+    every_code = {equations(code): code for code in labeled}
+    survivors = {masks: code for masks, code in every_code.items() if len(masks - {0}) == check_bits}
+    for reads in range(60):
+        text, clues, codes = run(
+            f"--data-bits {data_bits} --check-bits {check_bits} --reads {reads} --codes 9999")
+        survivors = {masks: code for masks, code in survivors.items()
+                     if all(can_cause(code, *clue) for clue in clues)}
+        assert [equations(code) for code in codes] == sorted(survivors, key=sorted), text
+        if len(survivors) == 1:
+            assert "\nSettled" in text, text
+            break
+        assert f"Exactly {len(survivors)} codes explain" in text, text
