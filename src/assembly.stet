@@ -4,7 +4,7 @@
 // second time with the check bits relabeled.
 part proofs/pruning, proofs/search
 
-import ./code { CheckBits, Code, Shape, relabeled_codes_are_equal, tells_apart }
+import ./code { CheckBits, Code, Shape, tells_apart }
 import ./word { Word, is_rising, low_bits }
 
 // Only :complete means that the candidates make no other code.
@@ -115,6 +115,8 @@ fn Search.extend(edit self, pool: [Word], groups: [Group]) -> Ending {
   viable = pool.filter(equation => groups.all(group => group.can_split(equation, needed - 1)))
   spec chosen = @chosen
   prove is_rising(chosen + viable)
+
+  // Pruning lost no code.
   prove every code: Code {
     is_below(code, @check_bits, chosen, pool, groups)
       == is_below(code, @check_bits, chosen, viable, groups)
@@ -156,6 +158,7 @@ fn Search.extend(edit self, pool: [Word], groups: [Group]) -> Ending {
     if ending is not :complete { return ending }
   }
 
+  // No code starts with one of the last equations, which the loop left out.
   prove every code: Code {
     if is_below(code, @check_bits, chosen, viable, groups) {
       needed <= viable.size and viable[..viable.size - needed + 1].has(code.equations[chosen.size])

@@ -83,18 +83,9 @@ pub fn Code.new(equations: [Word]) -> Code {
   data_bits: Width = rising[rising.size - 1].bit_width()
   syndromes = List.filled_by(data_bits, position => checks_of(rising, bit(position)))
   proof {
-    permutation_distinct(rising, equations, equation => equation)
     permutation_has_same_items(rising, equations)
     prove is_rising(rising)
-    prove every equation in rising { equation.bit_width() <= data_bits } by {
-      word.width_rises(equation, rising[rising.size - 1])
-    }
-
     prove spans(rising, data_bits)
-    prove every other: Width {
-      if spans(equations, other) { other == data_bits }
-    }
-
     syndromes_tell_apart(rising, syndromes)
     order_is_ignored(equations, rising, low_bits(data_bits), 2)
   }
@@ -102,7 +93,7 @@ pub fn Code.new(equations: [Word]) -> Code {
   if syndromes.any(syndrome => syndrome.count_ones() < 2) { fail Flaw.unprotected_bit }
   if has_repeat(syndromes) { fail Flaw.confusable_bits }
 
-  prove data_bits >= 2 by { word.width_rises(2, rising[rising.size - 1]) }
+  prove data_bits >= 2
   Code { equations: rising, syndromes }
 }
 
@@ -161,8 +152,8 @@ pub proof fn Code.hides_a_single_leak(self, written: Word, fault: Fault) {
     prove fault.checks == 0
     @flips(written, fault, position)
   } else {
+    // At most one check fails, and every data bit's syndrome has two or more.
     prove written & ~fault.data == written
-    prove ((@checks(written) & ~fault.checks) ^ @checks(written)).count_ones() <= 1
   }
 }
 
@@ -208,8 +199,6 @@ pub proof fn Code.charges_no_more(self, a: Word, b: Word) {
   claim @checks(a) & ~@checks(b) == 0
 
   prove every i in 0..8 { has_bit(@checks(b), i) or not has_bit(@checks(a), i) }
-
-  same_checks(@checks(a) & ~@checks(b), 0)
 }
 
 proof fn Code.checks_are_linear(self, a: Word, b: Word) {

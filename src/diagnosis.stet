@@ -15,7 +15,6 @@ pub fn raw_faults(code: Code, failure: Failure) -> List<Fault> {
 
   // The decoder flips one data bit at most, so the cells held what was read, or one bit off it.
   var faults = faults_leaving(code, failure, failure.read)
-  prove every fault in faults { fault.data == failure.written ^ failure.read }
   prove every later in 0..64 {
     failure.written ^ (failure.read ^ bit(later)) != failure.written ^ failure.read
   }
@@ -63,7 +62,6 @@ fn faults_leaving(code: Code, failure: Failure, held: Word) -> List<Fault> {
 
   var faults = List<Fault>()
   for checks in 0..256 {
-    invariant faults.all_distinct(fault => fault)
     invariant every fault: Fault {
       faults.has(fault)
         == (fault.checks < checks

@@ -159,7 +159,6 @@ fn learn(clue: Clue, edit sieve: Sieve, edit codes: List<Code>) {
   }
 
   claim every code in codes { (old codes).has(code) }
-
   claim if (old codes).all_distinct(code => code) { codes.all_distinct(code => code) }
   claim codes.size <= old codes.size and sieve.width == old sieve.width
 

@@ -54,7 +54,8 @@ fn investigate(secret: Code, given: Options) -> Finding {
     read | written == written or every code in result.codes { code.can_give(written, read) }
   }
 
-  // The chip's code is never ruled out.
+  // The chip's code is never ruled out. This is one claim since its last parts, stated alone, send
+  // the prover on a long search that doesn't look at the calls.
   claim finder.gives_all_observed(secret)
     and finder.explains_all(secret, result.sieve.clues)
     and (if result.verdict is :only_code { result.codes == [secret] })

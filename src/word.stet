@@ -34,10 +34,6 @@ pub proof fn parity_of_one_bit(equation: Word, position: Position) {
   claim parity(equation, bit(position)) == has_bit(equation, position) by bits
 }
 
-pub proof fn width_rises(a: Word, b: Word) {
-  claim if a <= b { a.bit_width() <= b.bit_width() } by bits
-}
-
 pub proof fn one_bit_within(cell: Word, cells: Word) {
   require cell.count_ones() <= 1, cell & cells != 0
   claim cell.trailing_zeros() < cells.bit_width() and cell.count_ones() == 1 by bits

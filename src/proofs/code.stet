@@ -31,12 +31,7 @@ proof fn syndromes_differ(equations: [Word], p: Position, q: Position) {
     == any equation in equations { has_bit(equation, p) != has_bit(equation, q) }
 
   syndrome_is_column(equations, p)
-  syndrome_is_column(equations, q)
   same_checks(checks_of(equations, bit(p)), checks_of(equations, bit(q)))
-  prove every i, equation in equations {
-    has_bit(checks_of(equations, bit(p)), i) == has_bit(equation, p)
-      and has_bit(checks_of(equations, bit(q)), i) == has_bit(equation, q)
-  }
 }
 
 proof fn same_checks(a: Checks, b: Checks) {
@@ -55,8 +50,6 @@ proof fn syndrome_is_column(equations: [Word], p: Position) {
   prove every equation in equations { parity(equation, bit(p)) == has_bit(equation, p) } by {
     word.parity_of_one_bit(equation, p)
   }
-
-  count_same(equations, equation => parity(equation, bit(p)), equation => has_bit(equation, p))
 }
 
 proof fn order_is_ignored(a: [Word], b: [Word], bits: Word, least: Int) {
@@ -64,7 +57,4 @@ proof fn order_is_ignored(a: [Word], b: [Word], bits: Word, least: Int) {
   claim if tells_apart(a, bits, least) { tells_apart(b, bits, least) }
 
   permutation_has_same_items(a, b)
-  prove every p in 0..64 {
-    a.count(equation => has_bit(equation, p)) == b.count(equation => has_bit(equation, p))
-  }
 }

@@ -40,9 +40,10 @@ proof fn needs_room(equations: [Word], bits: Word, least: Int) {
     word.at_most_one_bit(bits)
   } else {
     splits_at(equations, 0, bits, least)
+
+    // The two halves' bits add up to the whole, and so does their room.
     word.halves(bits, equations[0])
     needs_room(equations.without(0), bits & equations[0], least - 1)
     needs_room(equations.without(0), bits & ~equations[0], least)
-    cases equations.size
   }
 }

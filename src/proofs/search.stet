@@ -34,7 +34,6 @@ proof fn leaf_has_one_code(found: Code, chosen: [Word], pool: [Word], groups: [G
     is_below(code, chosen.size, chosen, pool, groups) == (code == found)
   } by {
     permutation_sorted(found.equations, chosen, (x, y) => x < y)
-    if code.equations == found.equations { relabeled_codes_are_equal(code, found) }
   }
 }
 
@@ -52,14 +51,6 @@ proof fn branches(
   require every rest: List<Word> { resolves(rest, parts) == resolves([pool[i]] + rest, groups) }
   claim is_below(code, check_bits, chosen + [pool[i]], pool[i + 1..], parts)
     == (is_below(code, check_bits, chosen, pool, groups) and code.equations[chosen.size] == pool[i])
-
-  if code.equations.size == check_bits and code.equations[chosen.size] == pool[i] {
-    rest = code.equations[chosen.size + 1..]
-    prove code.equations[chosen.size..] == [pool[i]] + rest
-    prove resolves(rest, parts) == resolves(code.equations[chosen.size..], groups)
-    prove every equation in rest { equation > pool[i] }
-    prove every equation in rest { pool.has(equation) == pool[i + 1..].has(equation) }
-  }
 }
 
 // The first of some equations has to leave enough of the pool for the others.
@@ -68,16 +59,10 @@ proof fn starts_early(equations: [Word], pool: [Word]) {
   require every equation in equations { pool.has(equation) }
   claim equations.size <= pool.size and pool[..pool.size - equations.size + 1].has(equations[0])
 
-  if pool.find(equations[0]) is some(at) {
-    prove every equation in equations { pool[at..].has(equation) }
-    pigeonhole(equations, equation => equation, pool[at..])
-  }
+  if pool.find(equations[0]) is some(at) { pigeonhole(equations, equation => equation, pool[at..]) }
 }
 
 proof fn still_rising(chosen: [Word], pool: [Word], i: Int) {
   require is_rising(chosen + pool), 0 <= i < pool.size
   claim is_rising(chosen + [pool[i]] + pool[i + 1..])
-
-  prove chosen + [pool[i]] + pool[i + 1..] == chosen + pool[i..]
-  prove every j in 0..pool.size { (chosen + pool)[chosen.size + j] == pool[j] }
 }
