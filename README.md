@@ -38,18 +38,24 @@ A 1 is a charged cell, and a leak makes it 0. So if a 0 comes back as a 1, the d
 That tests one equation at a time, with two population counts. A sieve keeps every mask that passes, and takes in another data bit whenever it has thinned out (src/sieve.stet). Each next pattern is chosen to put some of the remaining masks at risk (src/planner.stet). When few are left, a search lists the sets of them that correct every single bad bit (src/assembly.stet), and testing goes on until there's just one (src/finder.stet).
 
 ## What's proved
-- Every equation of a proposed code passes that test for every wrong correction that was recorded.
-- The test is exact. A code passes it for its own wrong corrections, and if it passes for one within its data bits, some leak of charged cells makes it give that one.
-- The sieve holds exactly the masks that pass the clues that it has reached, so it never loses an equation that passes them all.
-- Two codes of one size are equal if they have the same equations in any order.
-- The finder calls a code the only one only if its last search reported that it ran to its end, and found just one.
-- Each fault that's found for a failure causes it, and none that causes it is missing.
-- Only charged cells leak.
+These hold for every chip, seed and budget. A code has 3 to 8 different equations, none of them empty, with each data bit in at least two and no two bits in just the same ones. Any such set of equations is accepted as a code, and no other.
+
+- Under each proposed code, some leak of charged cells causes each wrong correction that the chip made. None of those goes unrecorded.
+- The chip's code is never ruled out. A code that's called the only one is the chip's, and "exactly N codes" includes the chip's.
+- "Only one code" and "exactly N codes" leave out no code of the chip's size that explains the wrong corrections. That covers the sieve, the search and its pruning.
+- The proposed codes have the chip's size and are all different, and codes with the same equations in any order are equal.
+- A code is only called the only one if the last search ran to its end. The chip is read no more than `--reads` times, and the reads are only said to have run out if they did.
+- Each fault that's found for a failure causes it, none that causes it is missing, and none is there twice.
+- Only charged cells leak, and a single leak never shows. The decoder flips a data bit if that makes the data agree with the check cells, and otherwise leaves the data alone.
+
+The proofs stop at the values that `investigate` (src/main.stet) and `raw_faults` (src/diagnosis.stet) return. They don't say that a run ends, that it doesn't panic, or that it finds any code.
 
 ## What's only tested
-- That the search meets each code of the right size once, misses none, and reports it when its steps run out. "Only one code" rests on this. It's compared with trying every code and every leak on small chips, and with trying every set of candidates on large ones.
-- That each wrong correction is recorded, that the budget is kept, and that usual chips settle within it.
-- The simulated decoder, which the proofs take as given, and that it corrects any single leak.
-- The options and the printed report. test/replay.py replays printed codes and faults on a separate model of the chip.
+- The options, the printed report and the exit code. test/replay.py checks the printed codes and the whole list of faults against a separate model of the chip, up to 64 data bits. On small chips, it also compares the verdict with trying every code.
+- That usual chips settle within the default budget, and that a search that's stopped shows the codes that it should.
+- That the search counts its steps, and so stops at `--steps`.
+- The order of the codes and of the faults.
+- That cells leak as often as `--leak` says, and that an invented code has the size that was asked for.
 
-That a code can correct every single bad bit is checked each time that one is made.
+## What's checked at run time
+The program panics, and prints no report, if the search puts together equations that aren't a code, if a finished search finds no code while the chip is still being tested, or if a wrong correction is wider than the chip.
