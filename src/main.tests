@@ -58,6 +58,14 @@ test "a budget that runs out is reported, with exit code 1" with scenarios {
   })
 }
 
+test "a code that was found is still shown if the next search runs out of steps" with scenarios {
+  steps = each(46, 47)  // The first search finds two codes, and needs 47 steps to finish.
+  with_tool(() => {
+    outcome = run_command("--data-bits 8 --seed 2 --steps {steps}")
+    expect outcome.exit_code == 1 and outcome.stdout.contains("(the chip's secret)")
+  })
+}
+
 test "a given failure is explained under each surviving code" with scenarios {
   with_tool(() => {
     lines =
