@@ -105,6 +105,19 @@ test "one read or one step short of an answer, it doesn't call a code the only o
     | :out_of_reads
 }
 
+test "another step only loses a code if a wrong correction rules it out" (seed: u32) {
+  var rng = random.new(seed)
+  secret = some_code(edit rng, max_data_bits: 5, max_check_bits: 4)
+  budget = Budget { ..ample, reads: rng.below(40), codes: 1 + rng.below(4) }
+  var shown = List<Code>()
+  for steps in 0..=investigate(secret, budget, seed).steps {
+    finding = investigate(secret, Budget { ..budget, steps }, seed)
+    standing = shown.filter(code => finding.sieve.clues.all(clue => can_cause(code, clue)))
+    expect finding.codes.first_items(standing.size) == standing
+    shown = finding.codes
+  }
+}
+
 test "a chip that never leaks, or always does, gives nothing away" {
   finding =
     investigate(Code([0b1011, 0b1101, 0b1110]), Budget { ..ample, reads: 200 }, leak: each(0, 100))
