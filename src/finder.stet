@@ -75,7 +75,9 @@ pub fn find_code(
     // While two rival codes still stand, there's no need to search again.
     if codes.size < 2 and is_worth_assembling(sieve, shape) {
       found = surviving_codes(sieve, shape, 2, edit steps_left)
-      codes = found.codes
+
+      // A search that was stopped may not have got as far as the rival that's still standing.
+      if found.ending is not :out_of_steps or found.codes.size > codes.size { codes = found.codes }
       prove every code in codes { code.shape() == shape and explains_all(code, sieve.clues) }
       if found.ending is :out_of_steps {
         verdict = :out_of_steps
