@@ -45,6 +45,7 @@ test "with no options it finds an invented chip's code, and a seed repeats" with
 table Stop  | arguments: Str                                | message: Str {
   too_early | "--reads 0"                                   | "0 reads ran out. No code was found yet."
   no_steps  | "--steps 0"                                   | "0 steps ran out. No code was found yet."
+  neither   | "--secret b,d,e --reads 0 --steps 5"          | "0 reads and 5 steps ran out. No code"
   one_found | "--secret b,d,e --leak 0 --reads 9 --codes 1" | "9 reads ran out. Other codes may"
   tie       | "--secret b,d,e --reads 0"                    | "0 reads ran out. Exactly 4 codes explain"
 }
@@ -55,6 +56,13 @@ test "a budget that runs out is reported, with exit code 1" with scenarios {
     outcome = run_command(stop.arguments)
     expect outcome.exit_code == 1 and not outcome.stdout.contains("only")
     expect outcome.stdout.contains("Not settled: the budget of {stop.message}")
+  })
+}
+
+test "a search that finishes after the last read settles the chip" with scenarios {
+  with_tool(() => {
+    outcome = run_command("--data-bits 16 --seed 10 --reads 100")
+    expect outcome.exit_code == 0 and outcome.stdout.contains("Settled: only one code")
   })
 }
 
