@@ -53,6 +53,12 @@ pub fn find_code(
       and last surviving_codes returned Assembly { ending: :complete, codes: [_] }
   }
 
+  // A search that finished leaves no doubt, and one that the steps stopped is always reported.
+  claim (result.verdict is :only_code | :tied)
+    == (last surviving_codes returned Assembly { ending: :complete, .. })
+  claim (result.verdict is :out_of_steps)
+    == (surviving_codes returned Assembly { ending: :out_of_steps, .. })
+
   // The budget is kept, and the reads are only said to have run out if they did.
   claim observe.calls.size == result.reads <= budget.reads
   claim result.steps <= budget.steps and result.codes.size <= budget.codes
