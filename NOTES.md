@@ -21,7 +21,8 @@
 - The same options always give the same report.
 - A wrong correction that's seen again, with the same words written and read, counts once.
 - A search that finishes on its very last read or step wasn't stopped, so it's settled.
-- If the reads run out with four or more candidate equations left for each check bit, the chip isn't settled, even if those make just one code.
+- When the reads run out, the candidates are searched once more, if they cover every data bit. If they make just one code, it's settled.
+- A search that the steps stop always says so, and names the reads too if those ran out. Steps are spent a list of candidates at a time, so some may be left over.
 - A search that's stopped early may have no code to show, but it keeps those that were found before and still stand. The codes shown are the first in the order of their masks, and the chip's needn't be among them.
 - "(the chip's secret)" is added after the search, which never sees the secret.
 - A failure's faults are all listed, those with the fewest cells first.

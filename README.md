@@ -44,7 +44,8 @@ These hold for every chip, seed and budget. A code has 3 to 8 different equation
 - The chip's code is never ruled out. A code that's called the only one is the chip's, and "exactly N codes" includes the chip's.
 - "Only one code" and "exactly N codes" leave out no code of the chip's size that explains the wrong corrections. That covers the sieve, the search and its pruning.
 - The proposed codes have the chip's size and are all different, and codes with the same equations in any order are equal.
-- A code is only called the only one if the last search ran to its end. The chip is read no more than `--reads` times, and the reads are only said to have run out if they did.
+- The verdict is "only one code" or "exactly N codes" just when the last search ran to its end. The steps are said to have run out just when they stopped a search.
+- The chip is read no more than `--reads` times, and the reads are only said to have run out if they did.
 - Each fault that's found for a failure causes it, none that causes it is missing, and none is there twice.
 - Only charged cells leak, and a single leak never shows. The decoder flips a data bit if that makes the data agree with the check cells, and otherwise leaves the data alone.
 
@@ -58,4 +59,4 @@ The proofs stop at the values that `investigate` (src/main.stet) and `raw_faults
 - That cells leak as often as `--leak` says, and that an invented code has the size that was asked for.
 
 ## What's checked at run time
-The program panics, and prints no report, if the search puts together equations that aren't a code, if a finished search finds no code while the chip is still being tested, or if a wrong correction is wider than the chip.
+The program panics, and prints no report, if the search puts together equations that aren't a code, if a finished search finds no code, or if a wrong correction is wider than the chip.

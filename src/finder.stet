@@ -21,7 +21,7 @@ pub type Verdict =
   | only_code     // No other code of the shape explains the clues.
   | tied          // The reads ran out, with exactly these two or more codes left.
   | out_of_reads  // There may be other codes.
-  | out_of_steps  // There may be other codes.
+  | out_of_steps  // There may be other codes, and the reads may have run out too.
 
 pub data Finding { verdict: Verdict, codes: List<Code>, sieve: Sieve, reads: Size, steps: Size }
 
@@ -75,47 +75,44 @@ pub fn find_code(
     invariant observe.calls.size == reads
     invariant codes.size <= 2 and codes.all_distinct(code => code)
     invariant verdict is :out_of_reads and reads <= budget.reads
+    invariant if surviving_codes called { sieve.width == shape.data_bits }
 
     widen_while_thin(edit sieve, shape)
 
-    // While two rival codes still stand, there's no need to search again.
-    if codes.size < 2 and is_worth_assembling(sieve, shape) {
-      found = surviving_codes(sieve, shape, 2, edit steps_left)
-
-      // A search that was stopped may not have got as far as the rival that's still standing.
-      if found.ending is not :out_of_steps or found.codes.size > codes.size { codes = found.codes }
-      prove every code in codes { code.shape() == shape and explains_all(code, sieve.clues) }
+    // While two rival codes still stand, there's no need to search again until the reads run out.
+    is_out_of_reads = reads == budget.reads
+    is_search_due = is_out_of_reads or (codes.size < 2 and has_few_candidates(sieve, shape))
+    if is_search_due and sieve.width == shape.data_bits {
+      max_codes = if is_out_of_reads { budget.codes } else { 2 }
+      found = surviving_codes(sieve, shape, max_codes, edit steps_left)
       if found.ending is :out_of_steps {
+        // It may not have got as far as the rivals that are still standing.
+        if found.codes.size > codes.size { codes = found.codes }
         verdict = :out_of_steps
         break
       }
 
+      codes = found.codes
+      prove every code in codes { code.shape() == shape and explains_all(code, sieve.clues) }
       if codes.is_empty() { panic("the chip's own code was ruled out") }
-      if codes.size == 1 {
-        verdict = :only_code
+      if found.ending is :complete and (codes.size == 1 or is_out_of_reads) {
+        verdict = if codes.size == 1 { :only_code } else { :tied }
         break
       }
     }
 
-    if reads == budget.reads { break }
+    if is_out_of_reads { break }
     pattern = planner.next_pattern(sieve, shape.check_bits, edit rng)
     reads += 1
     if observe(pattern, probe(pattern)) is some(clue) {
       if clue.width() > shape.data_bits { panic("the chip is wider than its shape") }
       learn(clue, edit sieve, edit codes)
+      prove every known in sieve.clues { known.width() <= shape.data_bits }
       prove every code in codes { code.shape() == shape }
       prove every code in codes { explains_all(code, sieve.clues) }
       prove has_each_observation(sieve.clues)
       prove spares_sources(sieve.clues)
     }
-  }
-
-  if verdict is :out_of_reads and sieve.width == shape.data_bits {
-    survivors = surviving_codes(sieve, shape, budget.codes, edit steps_left)
-    if survivors.ending is :complete and survivors.codes.size >= 2 { verdict = :tied }
-
-    // If the steps ran out early, the two rivals are still the best that's known.
-    if survivors.codes.size >= codes.size { codes = survivors.codes }
   }
 
   codes.truncate(budget.codes)
@@ -130,6 +127,7 @@ pub fn find_code(
 
 fn widen_while_thin(edit sieve: Sieve, shape: Shape) {
   claim identical(sieve.clues, old sieve.clues)
+  claim if old sieve.width == shape.data_bits { sieve.width == shape.data_bits }
 
   while sieve.width < shape.data_bits and sieve.candidates.size <= crowd_size { sieve.widen() }
 }
@@ -174,9 +172,8 @@ fn learn(clue: Clue, edit sieve: Sieve, edit codes: List<Code>) {
   codes.retain(code => clue.is_explained_by(code))
 }
 
-fn is_worth_assembling(sieve: Sieve, shape: Shape) -> Bool {
-  sieve.width == shape.data_bits
-    and sieve.candidates.size <= candidates_per_check_bit * shape.check_bits
+fn has_few_candidates(sieve: Sieve, shape: Shape) -> Bool {
+  sieve.candidates.size <= candidates_per_check_bit * shape.check_bits
 }
 
 spec fn is_survivor(code: Code, shape: Shape, clues: Set<Clue>) -> Bool {

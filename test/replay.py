@@ -121,10 +121,21 @@ for data_bits, check_bits in SHAPES:
         text, codes = check(chip)
         assert len(codes) == 1 and "\nSettled" in text and "the chip's secret" in text, text
 
-        # Stopped a little early, it has rivals to show, and they have to hold up as well.
+        # With fewer reads it settles on the same code, until it has rivals to show, which have to
+        # hold up as well, or hasn't reached every data bit.
         reads = int(re.search(r"Tests: ([\d,]+)", text)[1].replace(",", ""))
-        text, _ = check(f"{chip} --reads {reads - 5} --failure ff 0")
-        assert "\nNot settled" in text and "only" not in text, text
+        while "\nSettled" in text:
+            reads -= 5
+            stopped = f"{chip} --reads {reads} --failure ff 0"
+            text, _, shown = run(stopped)
+            if f"left for {data_bits} of" in text:
+                check(stopped)
+            else:
+                assert not shown, text
+            if len(shown) == 1:
+                assert "\nSettled" in text and shown == codes, text
+            else:
+                assert "\nNot settled" in text and "only" not in text, text
 
 # Failures of every sort, on the same chips: with few or many cells charged, and possible or not.
 rng = random.Random(1)
