@@ -119,6 +119,15 @@ pub fn Code.shape(self) -> Shape {
 pub fn Code.checks(self, data: Word) -> Checks { checks_of(@equations, data) }
 
 pub fn Code.can_leak(self, written: Word, fault: Fault) -> Bool {
+  // A data cell is charged if a 1 was written to it, and a check cell if its equation is odd.
+  claim result
+    == ((every p in 0..64 {
+      if has_bit(fault.data, p) { has_bit(written, p) }
+    })
+      and every i in 0..8 {
+        if has_bit(fault.checks, i) { i < @equations.size and parity(@equations[i], written) }
+      })
+
   fault.data & ~written == 0 and fault.checks & ~@checks(written) == 0
 }
 

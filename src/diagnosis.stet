@@ -6,9 +6,11 @@ pub data Failure { written: Word, read: Word }
 
 // Lists every set of leaks that gives the failure under this code, those with fewest cells first.
 pub fn raw_faults(code: Code, failure: Failure) -> List<Fault> {
-  claim every fault in result { failure.is_caused_by(code, fault) }
+  // This doesn't use `is_caused_by`, so that a slip there can't change the claim too.
   claim every fault: Fault {
-    if failure.is_caused_by(code, fault) { result.has(fault) }
+    result.has(fault)
+      == (code.can_leak(failure.written, fault)
+        and code.read_back(failure.written, fault) == failure.read)
   }
 
   claim result.all_distinct(fault => fault)
