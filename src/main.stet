@@ -49,6 +49,10 @@ fn investigate(secret: Code, given: Options) -> Finding {
   claim Chip.probe.calls.size == clue.observe.calls.size
   claim every clue.observe(written, read) returned _ { secret.can_give(written, read) }
 
+  // The budget that's kept is the one that the user gave.
+  claim Chip.probe.calls.size <= given.reads
+  claim if result.verdict is :tied | :out_of_reads { result.reads == given.reads }
+
   // Under each proposed code, some leak causes each wrong correction that the chip made.
   claim every Chip.probe(_, written) returned read {
     read | written == written or every code in result.codes { code.can_give(written, read) }
