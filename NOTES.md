@@ -2,8 +2,11 @@
 
 ## Open questions about the spec
 - **How large is a chip?** The spec gives no size. A word has up to 64 data bits, so that an equation is one machine word, and up to 8 check bits. The finder is told both counts, and nothing else about the code.
-- **Is it a clue that a bit never flipped?** We say no. Leaks are random, so it may just not have flipped yet. The price is that a few codes, mostly with more check bits than data bits, can't be told from a rival, and their search ends at its budget.
+- **Is it a clue that a bit never flipped?** We say no. Leaks are random, so it may just not have flipped yet. The price is that some codes, mostly with at least as many check bits as data bits, can't be told from a rival. The report says that the reads ran out, though no number would do. The extended Hamming code `--secret 7,b,d,e` is one: it never flips an uncharged bit.
 - **Can a check bit be wasted?** We say no: no equation is empty, and no two are the same. No wrong correction could ever rule out such an equation.
+- **Should a `--failure` rule codes out?** We say no: it wasn't observed, so it's only explained. A code that can't cause it is still shown, and the exit code doesn't change.
+- **Should the report say when `--codes` cuts the list short?** It only says that other codes may explain the wrong corrections, though it knows that they do. A larger `--codes` gives the exact count.
+- **Should a run that stops early guess at a code?** We say no: if the reads run out before the sieve has reached every data bit, no code is shown, even with steps to spare.
 
 ## Rules that must always hold
 1. Every code that I'm shown explains all the wrong corrections that were observed.
@@ -26,4 +29,3 @@
 - A search that's stopped early may have no code to show, but it keeps those that were found before and still stand. The codes shown are the first in the order of their masks, and the chip's needn't be among them.
 - "(the chip's secret)" is added after the search, which never sees the secret.
 - A failure's faults are all listed, those with the fewest cells first.
-- A `--failure` is only explained. It wasn't observed, so it rules no code out.
