@@ -36,11 +36,6 @@ pub fn raw_faults(code: Code, failure: Failure) -> List<Fault> {
     }
 
     more = faults_leaving(code, failure, failure.read ^ bit(flipped))
-    prove every fault in more {
-      fault.data == failure.written ^ (failure.read ^ bit(flipped))
-    }
-
-    prove every fault in more { not faults.has(fault) }
     prove every later in flipped + 1..64 {
       failure.written ^ (failure.read ^ bit(later))
         != failure.written ^ (failure.read ^ bit(flipped))

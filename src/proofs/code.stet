@@ -31,11 +31,6 @@ proof fn syndromes_differ(equations: [Word], p: Position, q: Position) {
     == any equation in equations { has_bit(equation, p) != has_bit(equation, q) }
 
   syndrome_is_column(equations, p)
-  same_checks(checks_of(equations, bit(p)), checks_of(equations, bit(q)))
-}
-
-proof fn same_checks(a: Checks, b: Checks) {
-  claim (a == b) == every i in 0..8 { has_bit(a, i) == has_bit(b, i) } by bits
 }
 
 proof fn syndrome_is_column(equations: [Word], p: Position) {
