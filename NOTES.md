@@ -1,31 +1,54 @@
 # Notes
 
 ## Open questions about the spec
-- **How large is a chip?** The spec gives no size. A word has up to 64 data bits, so that an equation is one machine word, and up to 8 check bits. The finder is told both counts, and nothing else about the code.
-- **Is it a clue that a bit never flipped?** We say no. Leaks are random, so it may just not have flipped yet. The price is that some codes, mostly with at least as many check bits as data bits, can't be told from a rival. The report says that the reads ran out, though no number would do. The extended Hamming code `--secret 7,b,d,e` is one: it never flips an uncharged bit.
-- **Can a check bit be wasted?** We say no: no equation is empty, and no two are the same. No wrong correction could ever rule out such an equation.
-- **Should a `--failure` rule codes out?** We say no: it wasn't observed, so it's only explained. A code that can't cause it is still shown, and the exit code doesn't change.
-- **Should the report say when `--codes` cuts the list short?** It only says that other codes may explain the wrong corrections, though it knows that they do. A larger `--codes` gives the exact count.
-- **Should a run that stops early guess at a code?** We say no: if the reads run out before the sieve has reached every data bit, no code is shown, even with steps to spare.
+- **Is the report printed if `--save` can't write its file?** We say yes, since the run did finish. The exit code is 3 all the same.
+- **What if a log's size has no code at all,** such as 64 data bits and 3 check bits? We say that it's a wrong option, with exit code 2, as it is for an invented chip. It isn't the log's fault, which exit code 4 would suggest.
 
 ## Rules that must always hold
-1. Every code that I'm shown explains all the wrong corrections that were observed.
+1. Every code that I'm shown explains all the wrong corrections that were observed, or that are in my log.
 2. The chip's real code is never ruled out, so a code that's called the only one is the chip's.
 3. Codes that differ only by relabeling the check bits count as one.
 4. A search that its budget stopped never says that its answer is the only one.
 5. Every raw fault that I'm shown would cause my failure, and none that would is left out.
 6. Only charged cells leak, and a single leak never shows.
+7. With a log, "only one", "exactly" and "no code" are true of all codes of that size.
+8. The order and repetition of a log's lines never change the verdict or the codes.
+9. No log crashes the program.
+10. A settled run's saved log settles on the same code.
 
 ## Other rules
+### Chips and codes
+- A word has up to 64 data bits and up to 8 check bits. The finder is told both counts, and nothing else about the code.
+- No check bit is wasted: no equation is empty, and no two are the same.
 - Check cells leak as data cells do, each by itself. No cell stores its value inverted.
 - The decoder leaves the data alone if the failed checks match no data bit.
 - Check bits are numbered in the rising order of their masks, even those given by `--secret`.
 - A `--secret` has data bits up to the highest one in its masks.
-- The same options always give the same report.
-- A wrong correction that's seen again, with the same words written and read, counts once.
-- A search that finishes on its very last read or step wasn't stopped, so it's settled.
-- When the reads run out, the candidates are searched once more, if they cover every data bit. If they make just one code, it's settled.
-- A search that the steps stop always says so, and names the reads too if those ran out. Steps are spent a list of candidates at a time, so some may be left over.
-- A search that's stopped early may have no code to show, but it keeps those that were found before and still stand. The codes shown are the first in the order of their masks, and the chip's needn't be among them.
-- "(the chip's secret)" is added after the search, which never sees the secret.
+
+### Every report
+- The same options, and the same log if there is one, always give the same report.
+- It's no clue that a bit never flipped. So some codes can't be told from a rival by any number of reads, such as the extended Hamming code `--secret 7,b,d,e`, and the report doesn't say so.
+- A wrong correction that's seen again, with the same words written and read, counts once, and keeps its first place. The failure that's explained is the last in that order.
+- A `--failure` is only explained. A code that can't cause it is still shown, and the exit code doesn't change.
 - A failure's faults are all listed, those with the fewest cells first.
+- A search that finishes on its very last read or step wasn't stopped, so it's settled.
+- A search that the steps stop always says so. Steps are spent a list of candidates at a time, so some may be left over.
+- No code is shown until the sieve has reached every data bit, even with steps to spare.
+- The codes shown are the first in the order of their masks, and the chip's needn't be among them.
+- The number in "exactly 1,663,200 codes" has commas.
+
+### Simulated runs
+- When the reads run out, the candidates are searched once more, if they cover every data bit. If they make just one code, it's settled.
+- If the reads and the steps both ran out, both are named.
+- A search that's stopped early may have no code to show, but it keeps those that were found before and still stand.
+- If `--codes` cuts the list short, the report only says that other codes may explain the wrong corrections.
+- "(the chip's secret)" is added after the search, which never sees the secret.
+- `--save` replaces its file, whether or not the run settled, and leaves it alone if the options are wrong.
+
+### Logs
+- Only wrong corrections rule codes out. Any other read is just counted, even one that no code could give.
+- `--leak` and `--reads` are refused with `--log` even at their default values.
+- A comment may hold any bytes, and a byte-order mark at the start is skipped.
+- A word is too wide by its value, so it may have any number of leading zeros.
+- A log never "says too little to search" at 16 data bits or fewer, or if it was saved from a settled run.
+- The patterns of `--next` depend on `--seed`, the wrong corrections and the number of reads. So a round that showed nothing new is followed by other patterns, even with the same seed.
