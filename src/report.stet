@@ -37,7 +37,7 @@ pub fn verdict(finding: Finding, budget: Budget) -> Text {
 
   match finding.verdict {
     :only_code => "Settled: only one code explains the wrong corrections, apart from relabeling its check bits.\n"
-    :tied => "Not settled: the budget of {reads} ran out. Exactly {finding.codes.size} codes explain the wrong corrections.\n"
+    :tied => "Not settled: the budget of {reads} ran out. Exactly {finding.codes.size.with_commas()} codes explain the wrong corrections.\n"
     :out_of_reads => "Not settled: the budget of {reads} ran out. {doubt}\n"
     :out_of_steps if finding.reads == budget.reads =>
       "Not settled: the budget of {reads} and {steps} ran out. {doubt}\n"

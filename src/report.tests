@@ -18,6 +18,13 @@ test "only a finished search is worded as settled" {
   expect text.starts_with(if is_finished { "Settled" } else { "Not settled" })
 }
 
+test "a large count of codes has commas" {
+  codes = List.filled(1234, hamming())
+  finding = Finding { verdict: :tied, codes, sieve: Sieve(), reads: 0, steps: 2 }
+  expect verdict(finding, Budget { reads: 0, steps: 2, codes: 9999 })
+    .contains("Exactly 1,234 codes explain")
+}
+
 test "an equation's row has its highest data bit first, as its mask does" {
   expect equations(hamming(), 2, false)
     == "Code 2:\n  c0  0xb  #.##\n  c1  0xd  ##.#\n  c2  0xe  ###.\n"

@@ -178,4 +178,4 @@ for data_bits, check_bits in [(3, 3), (4, 3), (3, 5), (4, 4), (5, 4)]:
         if len(survivors) == 1:
             assert "\nSettled" in text, text
             break
-        assert f"Exactly {len(survivors)} codes explain" in text, text
+        assert f"Exactly {len(survivors):,} codes explain" in text, text
