@@ -77,9 +77,7 @@ pub Mask is Shown {
 pub Mask is FromText {
   misfit = "must be a hexadecimal number of up to 64 bits"
 
-  fn read(text: Str) -> Mask? {
-    Mask { bits: try text.lower_ascii().trim_prefix("0x").parse_digits_u64(16) }
-  }
+  fn read(text: Str) -> Mask? { Mask { bits: try word.from_hex(text) } }
 }
 
 pub data Masks { masks: List<Word> }

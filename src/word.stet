@@ -16,6 +16,12 @@ pub fn low_bits(width: Width) -> Word {
 // An equation is the set of data bits whose XOR is one check bit. This returns that check bit.
 pub fn parity(equation: Word, data: Word) -> Bool { (equation & data).count_ones() & 1 == 1 }
 
+// The digits may be in either case, and may come after 0x.
+pub fn from_hex(text: [u8]) -> Word? {
+  digits = text.strip_prefix("0x") else text.strip_prefix("0X") else text
+  digits.parse_digits_u64(16)
+}
+
 // The masks are in rising order, and so none is there twice.
 pub spec fn is_rising(masks: [Word]) -> Bool {
   every j in 0..masks.size {

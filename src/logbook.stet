@@ -1,0 +1,42 @@
+// A tester's log, which has a line such as "0x5 0xc" for each word written and the word read back.
+import ./clue { Clue, observe }
+import ./code { Shape }
+import ./word { Word }
+
+const blanks = ascii_set(" \t")
+
+// What a log says. The clues are in the order that they first appeared.
+pub type Logbook {
+  pub readonly shape: Shape,
+  pub readonly reads: Size = 0,
+  pub readonly clues: Set<Clue> = Set(),
+}
+  claim every clue in @clues { clue.width() <= @shape.data_bits }
+
+pub table BadLine | message: LogLine {
+  malformed       | "expected the word written and the word read, in hex of up to 64 bits"
+  too_wide        | "a word is wider than the chip"
+  several_flips   | "two or more 0s came back as 1s, and a decoder only flips one bit"
+}
+
+pub fn Logbook.new(shape: Shape) -> Logbook { Logbook { shape } }
+
+// The line comes without its LF or CRLF.
+pub fn Logbook.add_line(edit self, line: [u8]) {
+  (content, _) = line.cut('#')
+  match content.split_in(blanks).filter(field => not field.is_empty()) {
+    [] => {}
+    [written, read] => @add_read(parse_word(written), parse_word(read))
+    else => fail BadLine.malformed
+  }
+}
+
+pub fn Logbook.add_read(edit self, written: Word, read: Word) {
+  if (written | read).bit_width() > @shape.data_bits { fail BadLine.too_wide }
+  if (read & ~written).count_ones() > 1 { fail BadLine.several_flips }
+
+  @reads += 1
+  if observe(written, read) is some(clue) { @clues.add(clue) }
+}
+
+fn parse_word(field: [u8]) -> Word { word.from_hex(field) else fail BadLine.malformed }
