@@ -9,7 +9,7 @@ import ./word { Word }
 
 // The sieve takes in another data bit when it has no more candidates than this. A larger crowd
 // saves few reads, and every clue has to be tried on all of it.
-const crowd_size = 4096
+pub const crowd_size = 4096
 
 // With more candidates than this for each check bit, reading on is cheaper than assembling them.
 const candidates_per_check_bit = 4
@@ -132,7 +132,12 @@ fn widen_while_thin(edit sieve: Sieve, shape: Shape) {
   while sieve.width < shape.data_bits and sieve.candidates.size <= crowd_size { sieve.widen() }
 }
 
-fn surviving_codes(sieve: Sieve, shape: Shape, max_codes: Int, edit steps_left: Size) -> Assembly {
+pub fn surviving_codes(
+  sieve: Sieve,
+  shape: Shape,
+  max_codes: Int,
+  edit steps_left: Size,
+) -> Assembly {
   proved require sieve.width == shape.data_bits, max_codes >= 0
   proved require every clue in sieve.clues { clue.width() <= sieve.width }
   claim every code in result.codes { is_survivor(code, shape, sieve.clues) }

@@ -1,5 +1,5 @@
 import ./chip { Chip, Percent }
-import ./helpers { all_faults, all_labeled_codes, some_code }
+import ./helpers { all_labeled_codes, can_cause, some_code }
 
 const ample = Budget { reads: 100_000, steps: 10_000_000, codes: 9999 }
 const small_shape = Shape { data_bits: 4, check_bits: 4 }
@@ -23,10 +23,6 @@ fn investigate(secret: Code, budget: Budget, seed: Int = 1, leak: Percent = 50) 
     and finding.steps <= budget.steps
     and finding.codes.size <= budget.codes
   finding
-}
-
-fn can_cause(code: Code, clue: Clue) -> Bool {
-  all_faults(code, clue.written).any(fault => code.read_back(clue.written, fault) == clue.read)
 }
 
 test "it recovers the code of each usual word size" {

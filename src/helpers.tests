@@ -1,6 +1,7 @@
 // Inputs and plain models that several modules' tests share.
 import random
 import ./chip
+import ./clue { Clue }
 import ./code { Code, Fault, Shape }
 import ./word { Word }
 
@@ -33,6 +34,10 @@ pub fn all_faults(code: Code, written: Word) -> List<Fault> {
   }
 
   faults
+}
+
+pub fn can_cause(code: Code, clue: Clue) -> Bool {
+  all_faults(code, clue.written).any(fault => code.read_back(clue.written, fault) == clue.read)
 }
 
 // Lists a small shape's codes without looking at equations: it gives each data bit every syndrome

@@ -1,0 +1,80 @@
+// Finds the codes that explain a log, where there's no chip to test further.
+import ./clue { Clue }
+import ./code { Code }
+import ./finder { CodeCount }
+import ./logbook { Logbook }
+import ./sieve { Sieve }
+import ./word { Width }
+
+// The sieve's memory goes by its candidates, and its time by the trials of a clue on a candidate.
+pub data Limits { candidates: Size, trials: Size }
+
+// README.md gives these.
+pub const usual_limits = Limits { candidates: 1 << 22, trials: 1_000_000_000 }
+
+// No limit stops the sieve within this many data bits.
+const sure_width = 16
+
+// Nor does one stop a sieve that's no larger than a simulated run's, whose saved log has to settle.
+const sure_candidates = 2 * finder.crowd_size
+
+pub type Verdict =
+  | only_code     // No other code of the shape explains the clues.
+  | tied          // Exactly these two or more do.
+  | more_codes    // These do, and others too.
+  | no_code       // None does.
+  | out_of_steps  // There may be other codes.
+  | too_vague     // The sieve reached its limits, so there was no search.
+
+pub data Solution { verdict: Verdict, codes: List<Code>, sieve: Sieve, steps: Size }
+
+pub fn solve(book: Logbook, max_codes: CodeCount, max_steps: Size, limits: Limits) -> Solution {
+  var sieve = Sieve(), steps_left = max_steps
+  if not sift(edit sieve, in_sieve_order(book.clues), book.shape.data_bits, limits) {
+    return Solution { verdict: :too_vague, codes: [], sieve, steps: 0 }
+  }
+
+  found = finder.surviving_codes(sieve, book.shape, max_codes, edit steps_left)
+  verdict: Verdict = match found.ending {
+    :complete if found.codes.is_empty() => :no_code
+    :complete if found.codes.size == 1 => :only_code
+    :complete => :tied
+    :more_codes => :more_codes
+    :out_of_steps => :out_of_steps
+  }
+
+  Solution { verdict, codes: found.codes, sieve, steps: max_steps - steps_left }
+}
+
+// The narrowest come first, to thin the sieve before it grows. No two clues tie, because the count
+// of trials, and so the verdict, mustn't depend on the order of the log's lines.
+fn in_sieve_order(clues: Set<Clue>) -> List<Clue> {
+  clues.keys().sorted_by(clue => (clue.width(), clue.written, clue.read))
+}
+
+// Applies each clue, and takes in every data bit. Returns false if the limits stop it first.
+fn sift(edit sieve: Sieve, clues: [Clue], data_bits: Width, limits: Limits) -> Bool {
+  var trials = 0
+  for clue in clues {
+    if not widen_to(edit sieve, clue.width(), limits) { return false }
+    trials += sieve.candidates.size
+    if trials > limits.trials and is_limited(sieve.width, sieve.candidates.size) { return false }
+    sieve.add(clue)
+  }
+
+  widen_to(edit sieve, data_bits, limits)
+}
+
+fn widen_to(edit sieve: Sieve, width: Width, limits: Limits) -> Bool {
+  while sieve.width < width {
+    doubled = 2 * sieve.candidates.size
+    if doubled > limits.candidates and is_limited(sieve.width + 1, doubled) { return false }
+    sieve.widen()
+  }
+
+  true
+}
+
+fn is_limited(width: Width, candidates: Int) -> Bool {
+  width > sure_width and candidates > sure_candidates
+}

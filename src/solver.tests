@@ -1,0 +1,106 @@
+import random
+import ./chip { Chip }
+import ./code { Shape }
+import ./helpers { all_labeled_codes, can_cause }
+import ./word { Word, bit }
+
+const ample_steps = 10_000_000
+const no_room = Limits { candidates: 0, trials: 0 }
+const small_shape = Shape { data_bits: 4, check_bits: 4 }
+
+const small_codes =
+  Set.of(all_labeled_codes(small_shape).map(equations => equations.sorted())).keys().sorted()
+
+type Nibble = Int where 0 <= it < 16
+
+fn book_of(shape: Shape, reads: [(Word, Word)]) -> Logbook {
+  var book = Logbook(shape)
+  for (written, read) in reads { book.add_read(written, read) }
+  book
+}
+
+fn random_reads(secret: Code, count: Size, edit rng: random.Rng) -> List<(Word, Word)> {
+  var memory = Chip(secret, 50, rng)
+  List
+    .filled_by(count, _ => rng.next() & word.low_bits(secret.shape().data_bits))
+    .map(written => (written, memory.probe(written)))
+}
+
+// No code need have given these reads, so they meet every verdict that a search can have.
+test "whatever the log, it agrees with trying every leak on every code" (
+  lines: List<(Nibble, Nibble)>,
+  max_codes: CodeCount,
+  steps: u8?,
+) {
+  reads = lines
+    .map(((written, read)) => (Word(written), Word(read)))
+    .filter(((written, read)) => (read & ~written).count_ones() <= 1)
+  book = book_of(small_shape, reads)
+  max_steps: Size = if steps is some(few) { 4 * Int(few) } else { ample_steps }
+  solution = solve(book, max_codes, max_steps, usual_limits)
+  survivors = small_codes
+    .map(equations => Code(equations))
+    .filter(code => book.clues.all(clue => can_cause(code, clue)))
+
+  expect solution.steps <= max_steps and survivors.starts_with(solution.codes)
+  if solution.verdict is :out_of_steps {
+    expect solve(book, max_codes, ample_steps, usual_limits).steps > max_steps
+    return
+  }
+
+  expect solution.codes == survivors.first_items(min(max_codes, survivors.size))
+  expect solution.verdict == match survivors.size {
+    0 => Verdict.no_code
+    1 => Verdict.only_code
+    count if count <= max_codes => Verdict.tied
+    else => Verdict.more_codes
+  }
+}
+
+test "enough random patterns give away the code of a narrow chip" {
+  (data_bits, check_bits) = each((4, 3), (8, 4), (16, 5), (24, 6))
+  var rng = random.new(1)
+  secret = chip.invent_code(Shape { data_bits, check_bits }, edit rng)
+  book = book_of(secret.shape(), random_reads(secret, 3000, edit rng))
+  solution = solve(book, 4, ample_steps, usual_limits)
+  expect solution.verdict == :only_code and solution.codes == [secret]
+}
+
+test "the sieve holds as many candidates as its limit, and no more" {
+  limits = Limits { ..usual_limits, candidates: 1 << 17 }
+  expect solve(Logbook(Shape { data_bits: 17, check_bits: 5 }), 4, 0, limits).verdict
+    == :out_of_steps
+
+  solution = solve(Logbook(Shape { data_bits: 18, check_bits: 5 }), 4, 0, limits)
+  expect solution.verdict == :too_vague and solution.codes.is_empty() and solution.steps == 0
+  expect solution.sieve.width == 17
+}
+
+test "the sieve makes as many trials as its limit, and no more" {
+  book = book_of(Shape { data_bits: 17, check_bits: 5 }, [(1, bit(16))])
+  expect solve(book, 4, 0, Limits { ..usual_limits, trials: 1 << 17 }).verdict == :out_of_steps
+  expect solve(book, 4, 0, Limits { ..usual_limits, trials: (1 << 17) - 1 }).verdict == :too_vague
+}
+
+test "no limit stops the sieve at 16 data bits" {
+  book = book_of(Shape { data_bits: 16, check_bits: 5 }, [(1, bit(15))])
+  expect solve(book, 4, 0, no_room).verdict == :out_of_steps
+}
+
+test "the order and repetition of the reads change nothing, even at the limit of trials" {
+  var rng = random.new(each(0..4))
+  secret = chip.invent_code(Shape { data_bits: 18, check_bits: 5 }, edit rng)
+  reads = random_reads(secret, 60, edit rng)
+  var mixed = reads + rng.sample(reads, 30)
+  rng.shuffle(edit mixed)
+
+  var verdicts = Set<Verdict>()
+  for trials in 0..2_000_000 by 100_000 {
+    limits = Limits { ..usual_limits, trials }
+    solution = solve(book_of(secret.shape(), reads), 4, 100_000, limits)
+    expect solve(book_of(secret.shape(), mixed), 4, 100_000, limits) == solution
+    verdicts.add(solution.verdict)
+  }
+
+  expect verdicts.has(:too_vague) and verdicts.size > 1
+}
