@@ -1,25 +1,33 @@
 // codefinder [OPTIONS]
 //
-// Invents a memory chip, deduces its secret code, and explains one of its failures.
+// Deduces the secret code of an invented memory chip, or of a real one from a tester's log, and
+// explains one of its failures.
 import cli
 import io
 import random
 import ./chip { Chip }
-import ./clue
-import ./code { Code }
+import ./clue { Clue }
+import ./code { Code, Shape }
 import ./diagnosis { Failure }
 import ./finder { Finding }
-import ./options { Options }
+import ./logbook { BadLine, Logbook }
+import ./options { Invalid, Options }
 import ./report
+import ./solver
 
 const program = "codefinder"
 
 // Each use of the seed has its own stream, so the tests that are chosen know nothing of the code.
 type Stream = code | leaks | tests
 
-data Outcome { text: Text, is_settled: Bool }
+data Outcome { text: Text, exit_code: u8 }
+data BadLog { message: LogLine }
 
 fn run(given: Options) -> Outcome {
+  if given.log is some(log) { run_on_log(log.path(), given) } else { run_simulation(given) }
+}
+
+fn run_simulation(given: Options) -> Outcome {
   var code_rng = random.stream(given.seed, Int(Stream.code))
   secret = given.secret_code(edit code_rng)
   shape = secret.shape()
@@ -27,7 +35,7 @@ fn run(given: Options) -> Outcome {
 
   finding = investigate(secret, given)
 
-  heading = "Chip: {shape.data_bits} data bits, {shape.check_bits} hidden check bits, {given.leak}% leak, seed {given.seed}.\n"
+  heading = "Chip: {report.chip_size(shape)}, {given.leak_percent()}% leak, seed {given.seed}.\n"
   var sections: List<Text> = [heading + report.summary(finding, shape)]
   if given.clues { sections.push(report.clue_list(finding.sieve.clues, shape)) }
   sections.push(report.verdict(finding, given.budget()))
@@ -35,11 +43,52 @@ fn run(given: Options) -> Outcome {
     sections.push(report.equations(code, index + 1, code == secret))
   }
 
-  if (given_failure else last_wrong_correction(finding)) is some(failure) {
+  if (given_failure else last_wrong_correction(finding.sieve.clues)) is some(failure) {
     sections.push(report.explanations(failure, finding.codes, shape))
   }
 
-  Outcome { text: sections.join("\n"), is_settled: finding.verdict is :only_code }
+  Outcome {
+    text: sections.join("\n"),
+    exit_code: if finding.verdict is :only_code { 0 } else { 1 },
+  }
+}
+
+fn run_on_log(file: Path?, given: Options) -> Outcome {
+  shape = given.shape()
+  given_failure = given.given_failure(shape)
+  book = read_log(file, shape)
+
+  solution = solver.solve(book, given.codes, given.steps, solver.usual_limits)
+
+  heading = "Log: {report.chip_size(shape)}.\n"
+  var sections: List<Text> = [heading + report.log_summary(book, solution)]
+  if given.clues { sections.push(report.clue_list(book.clues, shape)) }
+  sections.push(report.log_verdict(solution, given.steps))
+  for index, code in solution.codes {
+    sections.push(report.equations(code, index + 1, is_secret: false))
+  }
+
+  if (given_failure else last_wrong_correction(book.clues)) is some(failure) {
+    sections.push(report.explanations(failure, solution.codes, shape))
+  }
+
+  Outcome { text: sections.join("\n"), exit_code: solution.verdict.exit_code }
+}
+
+// Reads standard input if there's no file.
+fn read_log(file: Path?, shape: Shape) -> Logbook {
+  var book = Logbook(shape), line_number = 0
+  io.reader_or_stdin(file).each_line(line => {
+    line_number += 1
+    book.add_line(line)
+  }) catch e {
+    match e {
+      BadLine(problem) => fail BadLog { message: "line {line_number}: {problem.message}" }
+      io.Error(reason) => fail BadLog { message: "{reason}" }
+    }
+  }
+
+  book
 }
 
 // Sets the finder to work on a chip with this secret.
@@ -50,8 +99,10 @@ fn investigate(secret: Code, given: Options) -> Finding {
   claim every clue.observe(written, read) returned _ { secret.can_give(written, read) }
 
   // The budget that's kept is the one that the user gave.
-  claim Chip.probe.calls.size <= given.reads
-  claim if result.verdict is :tied | :out_of_reads { result.reads == given.reads }
+  claim Chip.probe.calls.size <= (given.reads else options.default_reads)
+  claim if result.verdict is :tied | :out_of_reads {
+    result.reads == (given.reads else options.default_reads)
+  }
 
   // Under each proposed code, some leak causes each wrong correction that the chip made.
   claim every Chip.probe(_, written) returned read {
@@ -65,7 +116,7 @@ fn investigate(secret: Code, given: Options) -> Finding {
     and (if result.verdict is :only_code { result.codes == [secret] })
     and (if result.verdict is :tied { result.codes.has(secret) })
 
-  var memory = Chip(secret, given.leak, random.stream(given.seed, Int(Stream.leaks)))
+  var memory = Chip(secret, given.leak_percent(), random.stream(given.seed, Int(Stream.leaks)))
   var rng = random.stream(given.seed, Int(Stream.tests))
   finding = finder.find_code(secret.shape(), given.budget(), edit rng, bits => memory.probe(bits))
   prove finder.gives_all_observed(secret)
@@ -74,14 +125,20 @@ fn investigate(secret: Code, given: Options) -> Finding {
   finding
 }
 
-fn last_wrong_correction(finding: Finding) -> Failure? {
-  finding.sieve.clues.keys().last().map(clue => Failure { written: clue.written, read: clue.read })
+fn last_wrong_correction(clues: Set<Clue>) -> Failure? {
+  clues.keys().last().map(clue => Failure { written: clue.written, read: clue.read })
 }
 
 fn main() -> u8 {
   given = cli.read<Options>(program) catch e { return cli.report(e) }
-  outcome = run(given) catch e { return cli.report(cli.invalid(program, e.message)) }
+  outcome = run(given) catch e {
+    return match e {
+      Invalid(mistake) => cli.report(cli.invalid(program, mistake.message))
+      BadLog(problem) => io.report(2, "codefinder: --log: {problem.message}")
+    }
+  }
+
   io.write_stdout(outcome.text) catch e { return io.report(3, "codefinder: output was lost: {e}") }
 
-  if outcome.is_settled { 0 } else { 1 }
+  outcome.exit_code
 }

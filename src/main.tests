@@ -1,5 +1,5 @@
 // These tests run the real main on a simulated machine.
-import server/scenarios { CommandResult, run_command, start_command }
+import server/scenarios { CommandResult, run_command, start_command, write_file }
 
 fn with_tool(scene: fn()) { scenarios.run(main, autostart: false, scene) }
 
@@ -117,5 +117,210 @@ test "lost output gives exit code 3" with scenarios {
     process = start_command("--data-bits 4")
     process.close_output()
     expect process.wait_for_exit(1m) == 3
+  })
+}
+
+test "a log that settles gets no mark of a secret" with scenarios {
+  log = "# bank 0, after a long pause\n\n0xFF 0xFF\r\n01\t01   # held\n0x89 0x8C\n89 8c\n"
+    + "4f 2e\n6c 14\n25 3\na 1a\n37 19\n70 c0\n70 14\na9 b0\n49 61\n"
+    + "e2 d0\nce d2\n69 23\n67 c3\n7a e\n49 19\neb 53\n8b 93\n4e cc\n17 1a\n4b 2b\nc8 4a\n5f dc"
+
+  expected = """
+    Log: 8 data bits, 4 hidden check bits.
+    Tests: 26 reads showed 23 different wrong corrections.
+
+    Settled: only one code explains the wrong corrections, apart from relabeling its check bits.
+
+    Code 1:
+      c0  0x2f  ..#.####
+      c1  0x7c  .#####..
+      c2  0xd7  ##.#.###
+      c3  0xe2  ###...#.
+
+    Failure: wrote 0x5f, read 0xdc, so d0 d1 d7 came back wrong.
+      Under code 1, these cells leaked:
+        d0 d1 c2
+
+    """
+
+  with_tool(() => {
+    write_file("chip.log", log)
+    expect run_command("--log chip.log --data-bits 8 --check-bits 4")
+      == CommandResult { stdout: expected }
+  })
+}
+
+test "a log on standard input, which exactly two codes explain" with scenarios {
+  log = "1f 1f\ne 9\n1c 1\n17 a\n8 4\n3 4\n18 19\n"
+  expected = """
+    Log: 5 data bits, 4 hidden check bits.
+    Tests: 7 reads showed 6 different wrong corrections.
+
+    Wrong corrections:
+      wrote 0x0e, read 0x09: d0 was flipped
+      wrote 0x1c, read 0x01: d0 was flipped
+      wrote 0x17, read 0x0a: d3 was flipped
+      wrote 0x08, read 0x04: d2 was flipped
+      wrote 0x03, read 0x04: d2 was flipped
+      wrote 0x18, read 0x19: d0 was flipped
+
+    Not settled: exactly 2 codes explain the wrong corrections.
+
+    Code 1:
+      c0  0x09  .#..#
+      c1  0x0e  .###.
+      c2  0x13  #..##
+      c3  0x1e  ####.
+
+    Code 2:
+      c0  0x0b  .#.##
+      c1  0x0e  .###.
+      c2  0x13  #..##
+      c3  0x1e  ####.
+
+    Failure: wrote 0x18, read 0x19, so d0 came back wrong.
+      Under code 1, these cells leaked:
+        c0 c2
+      Under code 2, these cells leaked:
+        c0 c2
+
+    """
+
+  with_tool(() => {
+    expect run_command("--log - --data-bits 5 --check-bits 4 --codes 2 --clues", input: log)
+      == CommandResult { exit_code: 1, stdout: expected }
+  })
+}
+
+test "an empty log leaves more codes than are shown" with scenarios {
+  expected = """
+    Log: 4 data bits, 3 hidden check bits.
+    Tests: 0 reads showed 0 different wrong corrections.
+
+    Not settled: more codes than are shown explain the wrong corrections.
+
+    Code 1:
+      c0  0x7  .###
+      c1  0xb  #.##
+      c2  0xd  ##.#
+
+    Code 2:
+      c0  0x7  .###
+      c1  0xb  #.##
+      c2  0xe  ###.
+
+    Failure: wrote 0x1, read 0x0, so d0 came back wrong.
+      Under code 1, one of these 5 sets of cells leaked:
+        c0 c1 c2
+        d0 c0 c1
+        d0 c0 c2
+        d0 c1 c2
+        d0 c0 c1 c2
+      Under code 2, one of these 4 sets of cells leaked:
+        c0 c1
+        d0 c0
+        d0 c1
+        d0 c0 c1
+
+    """
+
+  with_tool(() => {
+    write_file("empty.log", "# nothing yet\n")
+    expect run_command("--log empty.log --data-bits 4 --check-bits 3 --codes 2 --failure 1 0")
+      == CommandResult { exit_code: 1, stdout: expected }
+  })
+}
+
+test "a log that no code explains gives exit code 4" with scenarios {
+  expected = """
+    Log: 4 data bits, 3 hidden check bits.
+    Tests: 2 reads showed 2 different wrong corrections.
+
+    No code of this size explains the wrong corrections.
+
+    Failure: wrote 0x2, read 0x1, so d0 d1 came back wrong.
+      It can't be explained without a code.
+
+    """
+
+  with_tool(() => {
+    expect run_command("--log - --data-bits 4 --check-bits 3", input: "1 2\n2 1\n")
+      == CommandResult { exit_code: 4, stdout: expected }
+  })
+}
+
+test "a search of a log that the steps stop says how far it got" with scenarios {
+  expected = """
+    Log: 4 data bits, 3 hidden check bits.
+    Tests: 0 reads showed 0 different wrong corrections.
+    Search: 0 steps, with 15 candidate equations left for 4 of 4 data bits.
+
+    Not settled: the budget of 5 steps ran out. No code was found yet.
+
+    """
+
+  with_tool(() => {
+    expect run_command("--log - --data-bits 4 --check-bits 3 --steps 5")
+      == CommandResult { exit_code: 1, stdout: expected }
+    later = run_command("--log - --data-bits 4 --check-bits 3 --steps 21").stdout
+    expect later.contains("21 steps ran out. Other codes may") and later.contains("Code 1:")
+  })
+}
+
+test "a log that says too little still has all its wrong corrections reported" with scenarios {
+  expected = """
+    Log: 32 data bits, 6 hidden check bits.
+    Tests: 1 read showed 1 wrong correction.
+    Search: 0 steps, with 4,194,303 candidate equations left for 22 of 32 data bits.
+
+    Wrong corrections:
+      wrote 0x80000000, read 0x80000001: d0 was flipped
+
+    Not settled: the log says too little to search. No code was found yet.
+
+    Failure: wrote 0x80000000, read 0x80000001, so d0 came back wrong.
+      It can't be explained without a code.
+
+    """
+
+  with_tool(() => {
+    expect run_command("--log - --data-bits 32 --check-bits 6 --clues", input: "80000000 80000001")
+      == CommandResult { exit_code: 1, stdout: expected }
+  })
+}
+
+table BadLogCase | log: Str                      | message: Str {
+  two_flips      | "# run 2\n5 c\n\n1 6\n5 zz\n" | "line 4: two or more 0s"
+  not_hex        | "5 c\r\n\r\n5 zz\r\n1 6\r\n"  | "line 3: expected the word written"
+  too_wide       | "10 0"                        | "line 1: a word is wider than the chip"
+}
+
+test "a log's first bad line is named, with exit code 2 and no report" with scenarios {
+  bad = each(BadLogCase.all)
+  with_tool(() => {
+    write_file("bad.log", bad.log)
+    outcome = run_command("--log bad.log --data-bits 4 --check-bits 3")
+    expect outcome.exit_code == 2 and outcome.stdout == ""
+    expect outcome.stderr.starts_with("codefinder: --log: {bad.message}")
+  })
+}
+
+table LogMistake | arguments: Str                                  | message: Str {
+  no_checks      | "- --data-bits 4"                               | "--log needs both --data-bits and --check-bits"
+  no_data        | "- --check-bits 3"                              | "--log needs both --data-bits and --check-bits"
+  no_codes       | "- --data-bits 5 --check-bits 3"                | "no code has 5 data bits and 3 check bits"
+  secret         | "- --secret b,d,e"                              | "can't go with --secret"
+  leak           | "- --data-bits 4 --check-bits 3 --leak 50"      | "can't go with --leak"
+  reads          | "- --data-bits 4 --check-bits 3 --reads 100000" | "--reads"
+  wide_failure   | "- --data-bits 4 --check-bits 3 --failure 1 11" | "the chip has only 4 data bits"
+  missing        | "gone.log --data-bits 4 --check-bits 3"         | "gone.log"
+}
+
+test "a mistake in a log's options is refused, with exit code 2" with scenarios {
+  mistake = each(LogMistake.all)
+  with_tool(() => {
+    outcome = run_command("--log {mistake.arguments}", input: "5 c\n")
+    expect outcome.exit_code == 2 and outcome.stdout == ""
+    expect outcome.stderr.contains(mistake.message)
   })
 }

@@ -8,43 +8,63 @@ import ./finder { Budget, CodeCount }
 import ./word { Word }
 
 const default_data_bits = 32
+const default_leak = 50
+pub const default_reads = 100_000
 
-// Deduces the secret error-correcting code of a simulated memory chip from its wrong corrections.
+// Deduces the secret error-correcting code of a memory chip from its wrong corrections.
 pub data Options {
+  log: cli.FileOrDash?,  // a real chip's reads, in place of a simulated chip; - is standard input
   data_bits: DataBits?,  // data bits in a word, 32 by default
   check_bits: CheckBits?,  // hidden check bits, by default the fewest that will do
   secret: Masks?,  // the chip's equations in hex, such as b,d,e, in place of invented ones
   seed: Int = 1,  // decides the code, the leaks and the tests
-  leak: Percent = 50,  // the chance that a charged cell leaks before a read
-  reads: Size = 100_000,  // the most tests to run on the chip
+  leak: Percent?,  // the chance that a charged cell leaks before a read, 50 by default
+  reads: Size?,  // the most tests to run on the chip, 100000 by default
   steps: Size = 50_000_000,  // the most tries of an equation in a code
   codes: CodeCount = 4,  // the most codes to print
   clues: Bool,  // list the wrong corrections
   failure: (Mask, Mask)?,  // explain these two hex words, and not the last wrong correction
 }
-  where secret is none or (data_bits is none and check_bits is none),
-    "--secret sets the chip's size, so it can't go with --data-bits or --check-bits"
+  where log is none or secret is none, "--log is of a real chip, so it can't go with --secret",
+    secret is none or (data_bits is none and check_bits is none),
+    "--secret sets the chip's size, so it can't go with --data-bits or --check-bits",
+    log is none or (data_bits is not none and check_bits is not none),
+    "--log needs both --data-bits and --check-bits",
+    log is none or (leak is none and reads is none),
+    "--log is of a real chip, so it can't go with --leak or --reads"
 
 pub Options is cli.Cli {
-  secret as "--secret MASKS", leak as "--leak PERCENT", failure as "--failure WROTE READ"
+  log as "--log FILE",
+  secret as "--secret MASKS",
+  leak as "--leak PERCENT",
+  failure as "--failure WROTE READ"
 }
 
 pub data Invalid { message: LogLine }
 
-pub fn Options.budget(self) -> Budget { Budget { reads: @reads, steps: @steps, codes: @codes } }
+pub fn Options.budget(self) -> Budget {
+  Budget { reads: @reads else default_reads, steps: @steps, codes: @codes }
+}
+
+pub fn Options.leak_percent(self) -> Percent { @leak else default_leak }
 
 pub fn Options.secret_code(self, edit rng: random.Rng) -> Code {
   if @secret is some(given) {
     return Code(given.masks) catch flaw { fail Invalid { message: "--secret: {flaw.message}" } }
   }
 
+  chip.invent_code(@shape(), edit rng)
+}
+
+// The size of a chip whose --secret isn't given.
+pub fn Options.shape(self) -> Shape {
   data_bits = @data_bits else default_data_bits
   shape = Shape { data_bits, check_bits: @check_bits else fewest_check_bits(data_bits) }
   if not shape.has_codes() {
     fail Invalid { message: "no code has {data_bits} data bits and {shape.check_bits} check bits" }
   }
 
-  chip.invent_code(shape, edit rng)
+  shape
 }
 
 pub fn Options.given_failure(self, shape: Shape) -> Failure? {

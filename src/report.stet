@@ -3,18 +3,40 @@ import ./clue { Clue }
 import ./code { Code, Fault, Shape }
 import ./diagnosis { Failure }
 import ./finder { Budget, Finding }
+import ./logbook { Logbook }
+import ./sieve { Sieve }
+import ./solver { Solution }
 import ./word { Word }
 
-pub fn summary(finding: Finding, shape: Shape) -> Text {
-  reads = finding.reads.with_noun("read", "reads")
-  clues = finding.sieve.clues.size.with_noun("wrong correction", "different wrong corrections")
+const settled =
+  "Settled: only one code explains the wrong corrections, apart from relabeling its check bits.\n"
 
+pub fn summary(finding: Finding, shape: Shape) -> Text {
+  tests_line(finding.reads, finding.sieve.clues) + search_line(finding.steps, finding.sieve, shape)
+}
+
+pub fn log_summary(book: Logbook, solution: Solution) -> Text {
+  var text = tests_line(book.reads, book.clues)
+  if solution.verdict is :out_of_steps | :too_vague {
+    text.add(search_line(solution.steps, solution.sieve, book.shape))
+  }
+
+  text
+}
+
+pub fn chip_size(shape: Shape) -> Text {
+  "{shape.data_bits} data bits, {shape.check_bits} hidden check bits"
+}
+
+fn tests_line(reads: Size, clues: Set<Clue>) -> Text {
+  seen = clues.size.with_noun("wrong correction", "different wrong corrections")
+  "Tests: {reads.with_noun("read", "reads")} showed {seen}.\n"
+}
+
+fn search_line(steps: Size, sieve: Sieve, shape: Shape) -> Text {
   // The empty mask is always a candidate, but it's no equation.
-  candidates =
-    (finding.sieve.candidates.size - 1).with_noun("candidate equation", "candidate equations")
-  steps = finding.steps.with_noun("step", "steps")
-  "Tests: {reads} showed {clues}.\n"
-    + "Search: {steps}, with {candidates} left for {finding.sieve.width} of {shape.data_bits} data bits.\n"
+  candidates = (sieve.candidates.size - 1).with_noun("candidate equation", "candidate equations")
+  "Search: {steps.with_noun("step", "steps")}, with {candidates} left for {sieve.width} of {shape.data_bits} data bits.\n"
 }
 
 pub fn clue_list(clues: Set<Clue>, shape: Shape) -> Text {
@@ -29,20 +51,34 @@ pub fn clue_list(clues: Set<Clue>, shape: Shape) -> Text {
 pub fn verdict(finding: Finding, budget: Budget) -> Text {
   reads = budget.reads.with_noun("read", "reads")
   steps = budget.steps.with_noun("step", "steps")
-  doubt = if finding.codes.is_empty() {
+  match finding.verdict {
+    :only_code => settled
+    :tied => "Not settled: the budget of {reads} ran out. Exactly {finding.codes.size.with_commas()} codes explain the wrong corrections.\n"
+    :out_of_reads => ran_out(reads, finding.codes)
+    :out_of_steps if finding.reads == budget.reads => ran_out("{reads} and {steps}", finding.codes)
+    :out_of_steps => ran_out(steps, finding.codes)
+  }
+}
+
+pub fn log_verdict(solution: Solution, max_steps: Size) -> Text {
+  match solution.verdict {
+    :only_code => settled
+    :tied => "Not settled: exactly {solution.codes.size.with_commas()} codes explain the wrong corrections.\n"
+    :more_codes => "Not settled: more codes than are shown explain the wrong corrections.\n"
+    :no_code => "No code of this size explains the wrong corrections.\n"
+    :out_of_steps => ran_out(max_steps.with_noun("step", "steps"), solution.codes)
+    :too_vague => "Not settled: the log says too little to search. No code was found yet.\n"
+  }
+}
+
+fn ran_out(budget: Str, codes: [Code]) -> Text {
+  doubt = if codes.is_empty() {
     "No code was found yet."
   } else {
     "Other codes may explain the wrong corrections too."
   }
 
-  match finding.verdict {
-    :only_code => "Settled: only one code explains the wrong corrections, apart from relabeling its check bits.\n"
-    :tied => "Not settled: the budget of {reads} ran out. Exactly {finding.codes.size.with_commas()} codes explain the wrong corrections.\n"
-    :out_of_reads => "Not settled: the budget of {reads} ran out. {doubt}\n"
-    :out_of_steps if finding.reads == budget.reads =>
-      "Not settled: the budget of {reads} and {steps} ran out. {doubt}\n"
-    :out_of_steps => "Not settled: the budget of {steps} ran out. {doubt}\n"
-  }
+  "Not settled: the budget of {budget} ran out. {doubt}\n"
 }
 
 // Shows each equation as a mask, and as a row with a # for each of its data bits.

@@ -1,5 +1,4 @@
 import ./finder { Verdict }
-import ./sieve { Sieve }
 
 fn hamming() -> Code { Code([0b1011, 0b1101, 0b1110]) }
 
