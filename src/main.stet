@@ -12,6 +12,7 @@ import ./diagnosis { Failure }
 import ./finder { Finding }
 import ./logbook { BadLine, Logbook }
 import ./options { Invalid, Options }
+import ./planner
 import ./report
 import ./solver
 
@@ -70,6 +71,14 @@ fn run_on_log(file: Path?, given: Options) -> Outcome {
 
   if (given_failure else last_wrong_correction(book.clues)) is some(failure) {
     sections.push(report.explanations(failure, solution.codes, shape))
+  }
+
+  if given.next is some(count) and solution.verdict.is_open {
+    // A round may show nothing new, and its patterns mustn't then come back for ever.
+    var rng = random.stream(given.seed, Int(Stream.tests) + book.reads)
+    patterns =
+      List.filled_by(count, _ => planner.next_pattern(solution.sieve, shape.check_bits, edit rng))
+    sections.push(report.pattern_list(patterns, shape))
   }
 
   Outcome { text: sections.join("\n"), exit_code: solution.verdict.exit_code }

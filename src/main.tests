@@ -1,5 +1,6 @@
 // These tests run the real main on a simulated machine.
 import server/scenarios { CommandResult, run_command, start_command, write_file }
+import ./word
 
 fn with_tool(scene: fn()) { scenarios.run(main, autostart: false, scene) }
 
@@ -100,6 +101,7 @@ table Mistake  | arguments: Str                   | message: Str {
   long_mask    | "--secret b,d,10000000000000000" | "--secret must be hexadecimal"
   weak_secret  | "--secret 1,2,4"                 | "--secret: each data bit has to be in at least"
   no_failure   | "--failure 5 0x5"                | "--failure: the two words are the same"
+  lone_next    | "--next 5"                       | "--next needs --log"
   wide_failure | "--data-bits 4 --failure 1 11"   | "--failure: the chip has only 4 data bits"
 }
 
@@ -120,7 +122,7 @@ test "lost output gives exit code 3" with scenarios {
   })
 }
 
-test "a log that settles gets no mark of a secret" with scenarios {
+test "a log that settles gets no mark of a secret, and no patterns" with scenarios {
   log = "# bank 0, after a long pause\n\n0xFF 0xFF\r\n01\t01   # held\n0x89 0x8C\n89 8c\n"
     + "4f 2e\n6c 14\n25 3\na 1a\n37 19\n70 c0\n70 14\na9 b0\n49 61\n"
     + "e2 d0\nce d2\n69 23\n67 c3\n7a e\n49 19\neb 53\n8b 93\n4e cc\n17 1a\n4b 2b\nc8 4a\n5f dc"
@@ -145,7 +147,7 @@ test "a log that settles gets no mark of a secret" with scenarios {
 
   with_tool(() => {
     write_file("chip.log", log)
-    expect run_command("--log chip.log --data-bits 8 --check-bits 4")
+    expect run_command("--log chip.log --data-bits 8 --check-bits 4 --next 5")
       == CommandResult { stdout: expected }
   })
 }
@@ -231,7 +233,7 @@ test "an empty log leaves more codes than are shown" with scenarios {
   })
 }
 
-test "a log that no code explains gives exit code 4" with scenarios {
+test "a log that no code explains gives exit code 4, and no patterns" with scenarios {
   expected = """
     Log: 4 data bits, 3 hidden check bits.
     Tests: 2 reads showed 2 different wrong corrections.
@@ -244,7 +246,7 @@ test "a log that no code explains gives exit code 4" with scenarios {
     """
 
   with_tool(() => {
-    expect run_command("--log - --data-bits 4 --check-bits 3", input: "1 2\n2 1\n")
+    expect run_command("--log - --data-bits 4 --check-bits 3 --next 3", input: "1 2\n2 1\n")
       == CommandResult { exit_code: 4, stdout: expected }
   })
 }
@@ -313,6 +315,8 @@ table LogMistake | arguments: Str                                  | message: St
   leak           | "- --data-bits 4 --check-bits 3 --leak 50"      | "can't go with --leak"
   reads          | "- --data-bits 4 --check-bits 3 --reads 100000" | "--reads"
   wide_failure   | "- --data-bits 4 --check-bits 3 --failure 1 11" | "the chip has only 4 data bits"
+  no_patterns    | "- --data-bits 4 --check-bits 3 --next 0"       | "--next must be 1 to 100"
+  too_many       | "- --data-bits 4 --check-bits 3 --next 100001"  | "--next must be 1 to 100"
   missing        | "gone.log --data-bits 4 --check-bits 3"         | "gone.log"
 }
 
@@ -322,5 +326,61 @@ test "a mistake in a log's options is refused, with exit code 2" with scenarios 
     outcome = run_command("--log {mistake.arguments}", input: "5 c\n")
     expect outcome.exit_code == 2 and outcome.stdout == ""
     expect outcome.stderr.contains(mistake.message)
+  })
+}
+
+table OpenLog   | data_bits: code.DataBits | arguments: Str                 | log: Str {
+  tied          | 4                        | "--check-bits 3"               | ""
+  more_codes    | 5                        | "--check-bits 4 --failure 1 0" | ""
+  smallest      | 2                        | "--check-bits 3 --steps 0"     | ""
+  one_candidate | 2                        | "--check-bits 3 --steps 0"     | "0 1"
+  too_vague     | 64                       | "--check-bits 8"               | "1 2"
+}
+
+fn patterns_in(output: Str) -> List<Text> {
+  (_, list) = output.cut_text("\nPatterns to write next:\n")
+  (list else "").lines().map(line => "{line}")
+}
+
+test "--next adds its patterns to the end of each report that isn't settled" with scenarios {
+  open = each(OpenLog.all)
+  with_tool(() => {
+    command = "--log - --data-bits {open.data_bits} {open.arguments}"
+    plain = run_command(command, input: open.log).stdout
+    outcome = run_command("{command} --next 7", input: open.log)
+    lines = patterns_in(outcome.stdout)
+    expect outcome.exit_code == 1 and lines.size == 7
+    expect outcome.stdout == "{plain}\nPatterns to write next:\n{lines.join("\n")}\n"
+    for line in lines {
+      expect word.from_hex(line.trim()) is some(pattern)
+        and pattern.bit_width() <= open.data_bits
+        and line == "  0x{pattern.hex(open.data_bits.ceil_div(4))}"
+    }
+  })
+}
+
+test "the patterns change with the seed, and after a round that showed nothing" with scenarios {
+  with_tool(() => {
+    command = "--log - --data-bits 8 --check-bits 4 --next 9"
+    first = patterns_in(run_command(command).stdout)
+    expect patterns_in(run_command("{command} --seed 1").stdout) == first
+    expect patterns_in(run_command("{command} --seed 2").stdout) != first
+    expect patterns_in(run_command(command, input: "3 3").stdout) != first
+  })
+}
+
+test "writing even one suggested pattern at a time settles a chip" with scenarios {
+  var rng = random.new(each(0..3))
+  secret = chip.invent_code(Shape { data_bits: 8, check_bits: 4 }, edit rng)
+  with_tool(() => {
+    var memory = Chip(secret, 50, rng), log = "", last = ""
+    for _ in 0..500 {
+      last = run_command("--log - --data-bits 8 --check-bits 4 --next 1", input: log).stdout
+      [line] = patterns_in(last) else break
+      written = word.from_hex(line.trim()) else panic("a pattern is in hex")
+      log.add("{line} {memory.probe(written).hex(1)}\n")
+    }
+
+    expect last.contains("\nSettled") and last.contains(report.equations(secret, 1, false))
   })
 }

@@ -11,6 +11,8 @@ const default_data_bits = 32
 const default_leak = 50
 pub const default_reads = 100_000
 
+pub type PatternCount = Int where 1 <= it <= 100_000
+
 // Deduces the secret error-correcting code of a memory chip from its wrong corrections.
 pub data Options {
   log: cli.FileOrDash?,  // a real chip's reads, in place of a simulated chip; - is standard input
@@ -24,6 +26,7 @@ pub data Options {
   codes: CodeCount = 4,  // the most codes to print
   clues: Bool,  // list the wrong corrections
   failure: (Mask, Mask)?,  // explain these two hex words, and not the last wrong correction
+  next: PatternCount?,  // suggest this many patterns to write, if the log doesn't settle
 }
   where log is none or secret is none, "--log is of a real chip, so it can't go with --secret",
     secret is none or (data_bits is none and check_bits is none),
@@ -31,7 +34,8 @@ pub data Options {
     log is none or (data_bits is not none and check_bits is not none),
     "--log needs both --data-bits and --check-bits",
     log is none or (leak is none and reads is none),
-    "--log is of a real chip, so it can't go with --leak or --reads"
+    "--log is of a real chip, so it can't go with --leak or --reads",
+    next is none or log is not none, "--next needs --log"
 
 pub Options is cli.Cli {
   log as "--log FILE",

@@ -113,6 +113,12 @@ pub fn explanations(failure: Failure, codes: [Code], shape: Shape) -> Text {
   text
 }
 
+pub fn pattern_list(patterns: [Word], shape: Shape) -> Text {
+  var text = "Patterns to write next:\n"
+  for pattern in patterns { text.add("  {hex(pattern, shape)}\n") }
+  text
+}
+
 fn fault_text(fault: Fault) -> Text {
   (cell_names("d", fault.data) + cell_names("c", fault.checks)).join(" ")
 }

@@ -18,13 +18,14 @@ const sure_width = 16
 // Nor does one stop a sieve that's no larger than a simulated run's, whose saved log has to settle.
 const sure_candidates = 2 * finder.crowd_size
 
-pub table Verdict | exit_code: u8 {
-  only_code       | 0  // No other code of the shape explains the clues.
-  tied            | 1  // Exactly these two or more do.
-  more_codes      | 1  // These do, and others too.
-  no_code         | 4  // None does.
-  out_of_steps    | 1  // There may be other codes.
-  too_vague       | 1  // The sieve reached its limits, so there was no search.
+// A verdict is open if more reads might settle the chip.
+pub table Verdict | is_open: Bool | exit_code: u8 {
+  only_code       | false         | 0  // No other code of the shape explains the clues.
+  tied            | true          | 1  // Exactly these two or more do.
+  more_codes      | true          | 1  // These do, and others too.
+  no_code         | false         | 4  // None does.
+  out_of_steps    | true          | 1  // There may be other codes.
+  too_vague       | true          | 1  // The sieve reached its limits, so there was no search.
 }
 
 pub data Solution { verdict: Verdict, codes: List<Code>, sieve: Sieve, steps: Size }
