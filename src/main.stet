@@ -15,6 +15,7 @@ import ./options { Invalid, Options }
 import ./planner
 import ./report
 import ./solver
+import ./word { Word }
 
 const program = "codefinder"
 
@@ -34,7 +35,8 @@ fn run_simulation(given: Options) -> Outcome {
   shape = secret.shape()
   given_failure = given.given_failure(shape)
 
-  finding = investigate(secret, given)
+  var history = List<(Word, Word)>()
+  finding = investigate(secret, given, edit history)
 
   heading = "Chip: {report.chip_size(shape)}, {given.leak_percent()}% leak, seed {given.seed}.\n"
   var sections: List<Text> = [heading + report.summary(finding, shape)]
@@ -48,10 +50,20 @@ fn run_simulation(given: Options) -> Outcome {
     sections.push(report.explanations(failure, finding.codes, shape))
   }
 
-  Outcome {
-    text: sections.join("\n"),
-    exit_code: if finding.verdict is :only_code { 0 } else { 1 },
+  var exit_code: u8 = if finding.verdict is :only_code { 0 } else { 1 }
+  if given.save is some(file) {
+    save_log(file.path(), history, shape) catch e {
+      exit_code = io.report(3, "codefinder: --save: {e}")
+    }
   }
+
+  Outcome { text: sections.join("\n"), exit_code }
+}
+
+fn save_log(file: Path, history: [(Word, Word)], shape: Shape) {
+  io.save_or_print(file, add => {
+    for (written, read) in history { add("{report.log_line(written, read, shape)}\n") }
+  })
 }
 
 fn run_on_log(file: Path?, given: Options) -> Outcome {
@@ -100,8 +112,9 @@ fn read_log(file: Path?, shape: Shape) -> Logbook {
   book
 }
 
-// Sets the finder to work on a chip with this secret.
-fn investigate(secret: Code, given: Options) -> Finding {
+// Sets the finder to work on a chip with this secret. With --save, each word that's written goes in
+// the history, with the word that's read.
+fn investigate(secret: Code, given: Options, edit history: List<(Word, Word)>) -> Finding {
   // The finder observes just what the chip gives, so its claims are about the chip's real reads.
   claim after Chip.probe(_, written) returned read { clue.observe(written, read) returned _ }
   claim Chip.probe.calls.size == clue.observe.calls.size
@@ -127,7 +140,12 @@ fn investigate(secret: Code, given: Options) -> Finding {
 
   var memory = Chip(secret, given.leak_percent(), random.stream(given.seed, Int(Stream.leaks)))
   var rng = random.stream(given.seed, Int(Stream.tests))
-  finding = finder.find_code(secret.shape(), given.budget(), edit rng, bits => memory.probe(bits))
+  finding = finder.find_code(secret.shape(), given.budget(), edit rng, written => {
+    read = memory.probe(written)
+    if given.save is not none { history.push((written, read)) }
+    read
+  })
+
   prove finder.gives_all_observed(secret)
   prove finder.explains_all(secret, finding.sieve.clues)
   prove if finding.verdict is :only_code | :tied { finding.codes.has(secret) }

@@ -1,6 +1,6 @@
 // These tests run the real main on a simulated machine.
-import server/scenarios { CommandResult, run_command, start_command, write_file }
-import ./word
+import server/scenarios { CommandResult, read_file, run_command, start_command, write_file }
+import ./helpers { some_code }
 
 fn with_tool(scene: fn()) { scenarios.run(main, autostart: false, scene) }
 
@@ -317,6 +317,7 @@ table LogMistake | arguments: Str                                  | message: St
   wide_failure   | "- --data-bits 4 --check-bits 3 --failure 1 11" | "the chip has only 4 data bits"
   no_patterns    | "- --data-bits 4 --check-bits 3 --next 0"       | "--next must be 1 to 100"
   too_many       | "- --data-bits 4 --check-bits 3 --next 100001"  | "--next must be 1 to 100"
+  save           | "- --data-bits 4 --check-bits 3 --save out.log" | "--save"
   missing        | "gone.log --data-bits 4 --check-bits 3"         | "gone.log"
 }
 
@@ -383,4 +384,95 @@ test "writing even one suggested pattern at a time settles a chip" with scenario
 
     expect last.contains("\nSettled") and last.contains(report.equations(secret, 1, false))
   })
+}
+
+test "a run is saved as a log, which settles on the same code" with scenarios {
+  simulated = """
+    Chip: 4 data bits, 3 hidden check bits, 50% leak, seed 1.
+    Tests: 1 read showed 1 wrong correction.
+    Search: 14 steps, with 11 candidate equations left for 4 of 4 data bits.
+
+    Settled: only one code explains the wrong corrections, apart from relabeling its check bits.
+
+    Code 1 (the chip's secret):
+      c0  0xb  #.##
+      c1  0xd  ##.#
+      c2  0xe  ###.
+
+    Failure: wrote 0x5, read 0xc, so d0 d3 came back wrong.
+      Under code 1, these cells leaked:
+        d0 c2
+
+    """
+
+  replayed = """
+    Log: 4 data bits, 3 hidden check bits.
+    Tests: 1 read showed 1 wrong correction.
+
+    Settled: only one code explains the wrong corrections, apart from relabeling its check bits.
+
+    Code 1:
+      c0  0xb  #.##
+      c1  0xd  ##.#
+      c2  0xe  ###.
+
+    Failure: wrote 0x5, read 0xc, so d0 d3 came back wrong.
+      Under code 1, these cells leaked:
+        d0 c2
+
+    """
+
+  with_tool(() => {
+    write_file("run.log", "an older and longer log\n")
+    expect run_command("--secret b,d,e --save run.log") == CommandResult { stdout: simulated }
+    expect read_file("run.log") == "0x5 0xc\n"
+    expect run_command("--log run.log --data-bits 4 --check-bits 3")
+      == CommandResult { stdout: replayed }
+  })
+}
+
+test "a run that isn't settled is saved too, with every read, and the same report" with scenarios {
+  reads = each(0, 30)
+  with_tool(() => {
+    command = "--data-bits 16 --reads {reads}"
+    expect run_command("{command} --save run.log") == run_command(command)
+    expect read_file("run.log") is some(log)
+      and log.lines().map(line => line.size) == List.filled(reads, "0x0000 0x0000".size)
+  })
+}
+
+test "wrong options leave the saved log alone" with scenarios {
+  with_tool(() => {
+    write_file("run.log", "5 c\n")
+    expect run_command("--data-bits 4 --failure 1 11 --save run.log").exit_code == 2
+    expect read_file("run.log") == "5 c\n"
+  })
+}
+
+test "a log that can't be saved gives exit code 3, and the report is still printed" with scenarios {
+  with_tool(() => {
+    outcome = run_command("--data-bits 4 --save gone/run.log")
+    expect outcome.exit_code == 3 and outcome.stdout == run_command("--data-bits 4").stdout
+    expect outcome.stderr.starts_with("codefinder: --save: \"gone/run.log\"")
+  })
+}
+
+test "a settled run's reads settle on the same code, within its steps and any limits" (seed: u32) {
+  set_time_limit(120s)
+  var rng = random.new(seed)
+  secret = some_code(edit rng)
+  var memory = Chip(secret, 50, random.stream(seed, 1)), book = Logbook(secret.shape())
+  budget = finder.Budget { reads: rng.below(600), steps: 20_000, codes: 1 + rng.below(3) }
+  finding = finder.find_code(secret.shape(), budget, edit rng, written => {
+    read = memory.probe(written)
+    book.add_line(report.log_line(written, read, secret.shape())) catch _ { panic("refused") }
+    read
+  })
+
+  expect book.reads == finding.reads and book.clues.keys() == finding.sieve.clues.keys()
+  if finding.verdict is :only_code {
+    no_room = solver.Limits { candidates: 0, trials: 0 }
+    solution = solver.solve(book, budget.codes, finding.steps, no_room)
+    expect solution.verdict == :only_code and solution.codes == [secret]
+  }
 }

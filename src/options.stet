@@ -15,7 +15,7 @@ pub type PatternCount = Int where 1 <= it <= 100_000
 
 // Deduces the secret error-correcting code of a memory chip from its wrong corrections.
 pub data Options {
-  log: cli.FileOrDash?,  // a real chip's reads, in place of a simulated chip; - is standard input
+  log: cli.FileOrDash?,  // a real chip's reads, in place of a simulated chip
   data_bits: DataBits?,  // data bits in a word, 32 by default
   check_bits: CheckBits?,  // hidden check bits, by default the fewest that will do
   secret: Masks?,  // the chip's equations in hex, such as b,d,e, in place of invented ones
@@ -27,18 +27,20 @@ pub data Options {
   clues: Bool,  // list the wrong corrections
   failure: (Mask, Mask)?,  // explain these two hex words, and not the last wrong correction
   next: PatternCount?,  // suggest this many patterns to write, if the log doesn't settle
+  save: cli.File?,  // write the simulated chip's reads to this log
 }
   where log is none or secret is none, "--log is of a real chip, so it can't go with --secret",
     secret is none or (data_bits is none and check_bits is none),
     "--secret sets the chip's size, so it can't go with --data-bits or --check-bits",
     log is none or (data_bits is not none and check_bits is not none),
     "--log needs both --data-bits and --check-bits",
-    log is none or (leak is none and reads is none),
-    "--log is of a real chip, so it can't go with --leak or --reads",
+    log is none or (leak is none and reads is none and save is none),
+    "--log is of a real chip, so it can't go with --leak, --reads or --save",
     next is none or log is not none, "--next needs --log"
 
 pub Options is cli.Cli {
   log as "--log FILE",
+  save as "--save FILE",
   secret as "--secret MASKS",
   leak as "--leak PERCENT",
   failure as "--failure WROTE READ"

@@ -119,6 +119,11 @@ pub fn pattern_list(patterns: [Word], shape: Shape) -> Text {
   text
 }
 
+// A line of a log, as --save writes it.
+pub fn log_line(written: Word, read: Word, shape: Shape) -> Text {
+  "{hex(written, shape)} {hex(read, shape)}"
+}
+
 fn fault_text(fault: Fault) -> Text {
   (cell_names("d", fault.data) + cell_names("c", fault.checks)).join(" ")
 }
