@@ -8,12 +8,13 @@ import subprocess
 FEW_CELLS = 8
 
 
-def run(arguments):
+def run(arguments, log=""):
     """Returns the report, its wrong corrections, and each code's list of syndromes."""
     done = subprocess.run(
-        [os.environ["PROGRAM"], "--clues", *arguments.split()], capture_output=True, text=True)
+        [os.environ["PROGRAM"], "--clues", *arguments.split()],
+        input=log, capture_output=True, text=True, timeout=60)
     text = done.stdout
-    assert done.returncode == (0 if "\nSettled" in text else 1), done
+    assert done.returncode == (0 if "\nSettled" in text else 4 if "\nNo code" in text else 1), done
     clues = [(int(written, 16), int(read, 16))
              for written, read in re.findall(r"  wrote (\w+), read (\w+):", text)]
     codes = []
