@@ -24,11 +24,12 @@ pub fn Logbook.new(shape: Shape) -> Logbook { Logbook { shape } }
 // The line comes without its LF or CRLF.
 pub fn Logbook.add_line(edit self, line: [u8]) {
   (content, _) = line.cut('#')
-  match content.split_in(blanks).filter(field => not field.is_empty()) {
-    [] => {}
-    [written, read] => @add_read(parse_word(written), parse_word(read))
-    else => fail BadLine.malformed
-  }
+  (written, rest) = first_field(content)
+  if written.is_empty() { return }
+  (read, extra) = first_field(rest)
+  if not extra.is_empty() { fail BadLine.malformed }
+
+  @add_read(parse_word(written), parse_word(read))
 }
 
 pub fn Logbook.add_read(edit self, written: Word, read: Word) {
@@ -37,6 +38,14 @@ pub fn Logbook.add_read(edit self, written: Word, read: Word) {
 
   @reads += 1
   if observe(written, read) is some(clue) { @clues.add(clue) }
+}
+
+// Returns the field and what follows it, each without the blanks before it. A list of all the
+// fields could take many times the memory of the line.
+fn first_field(text: [u8]) -> ([u8], [u8]) {
+  rest = text[text.skip(0, blanks)..]
+  end = rest.find_in(blanks) else rest.size
+  (rest[..end], rest[rest.skip(end, blanks)..])
 }
 
 fn parse_word(field: [u8]) -> Word { word.from_hex(field) else fail BadLine.malformed }

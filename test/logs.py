@@ -64,6 +64,10 @@ stubborn += [(written, written | 1 << 63) for written in range(1 << 21, 100_001 
 text, _, _ = run(LARGEST, log_of(stubborn))
 assert "left for 64 of 64" in text and "says too little" in text, text[:200]
 
+# A line can be of any length.
+text, _, _ = run("--log - --data-bits 4 --check-bits 3", "5" + " " * 50_000_000 + "c")
+assert "\nSettled" in text, text
+
 # A settled run's saved log settles on the same code.
 for data_bits, check_bits in [(4, 3), (16, 5), (32, 6), (57, 6), (64, 7), (64, 8)]:
     for leak in [5, 50, 90]:
