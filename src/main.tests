@@ -273,7 +273,7 @@ test "a log that says too little still has all its wrong corrections reported" w
   expected = """
     Log: 32 data bits, 6 hidden check bits.
     Tests: 1 read showed 1 wrong correction.
-    Search: 0 steps, with 4,194,303 candidate equations left for 22 of 32 data bits.
+    Search: 0 steps, with 16,777,215 candidate equations left for 24 of 32 data bits.
 
     Wrong corrections:
       wrote 0x80000000, read 0x80000001: d0 was flipped

@@ -10,7 +10,7 @@ import ./word { Width }
 pub data Limits { candidates: Size, trials: Size }
 
 // README.md gives these.
-pub const usual_limits = Limits { candidates: 1 << 22, trials: 1_000_000_000 }
+pub const usual_limits = Limits { candidates: 1 << 24, trials: 1_000_000_000 }
 
 // No limit stops the sieve within this many data bits.
 const sure_width = 16
