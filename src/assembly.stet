@@ -44,6 +44,11 @@ pub fn assemble(
 
   claim result.codes.size <= max_codes and steps_left <= old steps_left
   claim if result.ending is :more_codes { result.codes.size == max_codes }
+  claim if result.ending is :more_codes {
+    any code: Code {
+      code.shape() == shape and is_made_of(code, candidates) and not result.codes.has(code)
+    }
+  }
 
   var search = Search { check_bits: shape.check_bits, max_codes, steps_left }
   everything = Group { members: low_bits(shape.data_bits), equation_count: 0 }
@@ -98,12 +103,17 @@ fn Search.extend(edit self, pool: [Word], groups: [Group]) -> Ending {
   }
 
   claim if result is :more_codes { @codes.size == @max_codes }
+  claim if result is :more_codes {
+    any code: Code {
+      is_below(code, @check_bits, @chosen, pool, groups) and not @codes.has(code)
+    }
+  }
 
   needed = @check_bits - @chosen.size
   if needed == 0 {
-    if @codes.size == @max_codes { return :more_codes }
     found = Code(@chosen) catch _ { panic("equations that leave no group make a code") }
     proof leaf_has_one_code(found, @chosen, pool, groups)
+    if @codes.size == @max_codes { return :more_codes }
     @codes.push(found)
     return :complete
   }

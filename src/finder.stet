@@ -145,6 +145,11 @@ pub fn surviving_codes(
   claim if result.ending is :complete { has_every_survivor(result.codes, shape, sieve.clues) }
   claim result.codes.size <= max_codes and steps_left <= old steps_left
   claim if result.ending is :more_codes { result.codes.size == max_codes }
+  claim if result.ending is :more_codes {
+    any code: Code {
+      is_survivor(code, shape, sieve.clues) and not result.codes.has(code)
+    }
+  }
 
   prove every code: Code {
     if is_survivor(code, shape, sieve.clues) { assembly.is_made_of(code, sieve.candidates) }
@@ -181,7 +186,7 @@ fn has_few_candidates(sieve: Sieve, shape: Shape) -> Bool {
   sieve.candidates.size <= candidates_per_check_bit * shape.check_bits
 }
 
-spec fn is_survivor(code: Code, shape: Shape, clues: Set<Clue>) -> Bool {
+pub spec fn is_survivor(code: Code, shape: Shape, clues: Set<Clue>) -> Bool {
   code.shape() == shape and explains_all(code, clues)
 }
 

@@ -33,6 +33,16 @@ pub fn Logbook.add_line(edit self, line: [u8]) {
 }
 
 pub fn Logbook.add_read(edit self, written: Word, read: Word) {
+  claim fails
+    == (max(written, read) > word.low_bits(@shape.data_bits) or (read & ~written).count_ones() >= 2)
+  claim @shape == old @shape and @reads == old @reads + Int(succeeds)
+
+  // Each wrong correction becomes a clue, and nothing else does.
+  claim every clue: Clue {
+    @clues.has(clue)
+      == ((old @clues).has(clue) or (succeeds and clue.written == written and clue.read == read))
+  }
+
   if (written | read).bit_width() > @shape.data_bits { fail BadLine.too_wide }
   if (read & ~written).count_ones() > 1 { fail BadLine.several_flips }
 

@@ -26,6 +26,7 @@ spec fn passes(mask: Word, clues: Set<Clue>, width: Int) -> Bool {
 pub fn Sieve.new() -> Sieve { Sieve { width: 0, candidates: [0], clues: Set() } }
 
 pub fn Sieve.add(edit self, clue: Clue) {
+  claim @width == old @width
   claim every other: Clue {
     @clues.has(other) == (other == clue or (old @clues).has(other))
   }

@@ -1,5 +1,6 @@
 // Finds the codes that explain a log, where there's no chip to test further.
-import ./clue { Clue }
+import ./assembly { Assembly }
+import ./clue { Clue, observe }
 import ./code { Code }
 import ./finder { CodeCount }
 import ./logbook { Logbook }
@@ -31,9 +32,39 @@ pub table Verdict | is_open: Bool | exit_code: u8 {
 pub data Solution { verdict: Verdict, codes: List<Code>, sieve: Sieve, steps: Size }
 
 pub fn solve(book: Logbook, max_codes: CodeCount, max_steps: Size, limits: Limits) -> Solution {
+  claim every code in result.codes { fits(code, book) }
+  claim result.codes.all_distinct(code => code)
+
+  // "Only one", "exactly N" and "no code" are true of all codes, and not just of those it tried.
+  claim if result.verdict is :only_code | :tied | :no_code {
+    every code: Code {
+      if fits(code, book) { result.codes.has(code) }
+    }
+  }
+
+  claim if result.verdict is :only_code { result.codes.size == 1 }
+  claim if result.verdict is :tied { result.codes.size >= 2 }
+  claim if result.verdict is :no_code { result.codes.is_empty() }
+  claim if result.verdict is :more_codes {
+    result.codes.size == max_codes
+      and any code: Code { fits(code, book) and not result.codes.has(code) }
+  }
+
+  // It only gives up if a budget or a limit stops it.
+  claim (result.verdict is :out_of_steps)
+    == (finder.surviving_codes returned Assembly { ending: :out_of_steps, .. })
+  claim if result.verdict is :too_vague { book.shape.data_bits > 16 }
+  claim result.codes.size <= max_codes and result.steps <= max_steps
+
   var sieve = Sieve(), steps_left = max_steps
   if not sift(edit sieve, in_sieve_order(book.clues), book.shape.data_bits, limits) {
     return Solution { verdict: :too_vague, codes: [], sieve, steps: 0 }
+  }
+
+  prove every code: Code {
+    fits(code, book) == finder.is_survivor(code, book.shape, sieve.clues)
+  } by {
+    fits_if_allowed(code, book)
   }
 
   found = finder.surviving_codes(sieve, book.shape, max_codes, edit steps_left)
@@ -48,16 +79,49 @@ pub fn solve(book: Logbook, max_codes: CodeCount, max_steps: Size, limits: Limit
   Solution { verdict, codes: found.codes, sieve, steps: max_steps - steps_left }
 }
 
+// The code has the log's size, and for each of its wrong corrections, some leak makes it give that.
+spec fn fits(code: Code, book: Logbook) -> Bool {
+  code.shape() == book.shape and every clue in book.clues { code.can_give(clue.written, clue.read) }
+}
+
+proof fn fits_if_allowed(code: Code, book: Logbook) {
+  claim fits(code, book) == finder.is_survivor(code, book.shape, book.clues)
+
+  if code.shape() == book.shape {
+    prove every clue in book.clues {
+      code.can_give(clue.written, clue.read) == clue.is_explained_by(code)
+    } by {
+      if clue.is_explained_by(code) { clue.is_given_by(code) }
+      prove observe(clue.written, clue.read) == clue
+    }
+  }
+}
+
 // The narrowest come first, to thin the sieve before it grows. No two clues tie, because the count
 // of trials, and so the verdict, mustn't depend on the order of the log's lines.
 fn in_sieve_order(clues: Set<Clue>) -> List<Clue> {
+  claim every clue: Clue { result.has(clue) == clues.has(clue) }
+
   clues.keys().sorted_by(clue => (clue.width(), clue.written, clue.read))
 }
 
 // Applies each clue, and takes in every data bit. Returns false if the limits stop it first.
 fn sift(edit sieve: Sieve, clues: [Clue], data_bits: Width, limits: Limits) -> Bool {
+  proved require sieve.width <= data_bits and every clue in clues { clue.width() <= data_bits }
+  claim if result { sieve.width == data_bits } else { data_bits > sure_width }
+  claim if result {
+    every clue: Clue {
+      sieve.clues.has(clue) == ((old sieve.clues).has(clue) or clues.has(clue))
+    }
+  }
+
   var trials = 0
-  for clue in clues {
+  for at, clue in clues {
+    invariant sieve.width <= data_bits
+    invariant every known: Clue {
+      sieve.clues.has(known) == ((old sieve.clues).has(known) or clues[..at].has(known))
+    }
+
     if not widen_to(edit sieve, clue.width(), limits) { return false }
     trials += sieve.candidates.size
     if trials > limits.trials and is_limited(sieve.width, sieve.candidates.size) { return false }
@@ -68,6 +132,10 @@ fn sift(edit sieve: Sieve, clues: [Clue], data_bits: Width, limits: Limits) -> B
 }
 
 fn widen_to(edit sieve: Sieve, width: Width, limits: Limits) -> Bool {
+  claim identical(sieve.clues, old sieve.clues)
+  claim sieve.width <= max(width, old sieve.width)
+  claim if result { sieve.width >= width } else { width > sure_width }
+
   while sieve.width < width {
     doubled = 2 * sieve.candidates.size
     if doubled > limits.candidates and is_limited(sieve.width + 1, doubled) { return false }
