@@ -5,7 +5,7 @@ import ./code { Code }
 import ./finder { CodeCount }
 import ./logbook { Logbook }
 import ./sieve { Sieve }
-import ./word { Width }
+import ./word { Width, Word }
 
 // The sieve's memory goes by its candidates, and its time by the trials of a clue on a candidate.
 pub data Limits { candidates: Size, trials: Size }
@@ -79,6 +79,24 @@ pub fn solve(book: Logbook, max_codes: CodeCount, max_steps: Size, limits: Limit
   Solution { verdict, codes: found.codes, sieve, steps: max_steps - steps_left }
 }
 
+// The order and repetition of a log's lines change nothing, even where a budget or a limit is met.
+pub proof fn order_is_ignored(
+  a: Logbook,
+  b: Logbook,
+  codes: CodeCount,
+  steps: Size,
+  limits: Limits,
+) {
+  require a.shape == b.shape, every clue: Clue { a.clues.has(clue) == b.clues.has(clue) }
+  claim if solve(a, codes, steps, limits) returns first {
+    if solve(b, codes, steps, limits) returns second {
+      first.verdict == second.verdict and first.codes == second.codes
+    }
+  }
+
+  same_members_sorted(in_sieve_order(a.clues), in_sieve_order(b.clues), (x, y) => rank(x) < rank(y))
+}
+
 // The code has the log's size, and for each of its wrong corrections, some leak makes it give that.
 spec fn fits(code: Code, book: Logbook) -> Bool {
   code.shape() == book.shape and every clue in book.clues { code.can_give(clue.written, clue.read) }
@@ -101,9 +119,12 @@ proof fn fits_if_allowed(code: Code, book: Logbook) {
 // of trials, and so the verdict, mustn't depend on the order of the log's lines.
 fn in_sieve_order(clues: Set<Clue>) -> List<Clue> {
   claim every clue: Clue { result.has(clue) == clues.has(clue) }
+  claim result.strictly_sorted((a, b) => rank(a) < rank(b))
 
-  clues.keys().sorted_by(clue => (clue.width(), clue.written, clue.read))
+  clues.keys().sorted_by(clue => rank(clue))
 }
+
+fn rank(clue: Clue) -> (Width, Word, Word) { (clue.width(), clue.written, clue.read) }
 
 // Applies each clue, and takes in every data bit. Returns false if the limits stop it first.
 fn sift(edit sieve: Sieve, clues: [Clue], data_bits: Width, limits: Limits) -> Bool {

@@ -2,7 +2,7 @@ import random
 import ./chip { Chip }
 import ./code { Shape }
 import ./helpers { all_labeled_codes, can_cause }
-import ./word { Word, bit }
+import ./word { bit }
 
 const ample_steps = 10_000_000
 const no_room = Limits { candidates: 0, trials: 0 }
