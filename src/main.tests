@@ -441,6 +441,22 @@ test "a run that isn't settled is saved too, with every read, and the same repor
   })
 }
 
+test "a saved log has the chip's reads in their order" with scenarios {
+  secret = Code([0b1011, 0b1101, 0b1110, 0b0111])  // It never settles, so it makes every read.
+  with_tool(() => {
+    _ = run_command("--secret 7,b,d,e --seed 3 --reads 50 --save run.log")
+    log = read_file("run.log") else panic("the log is saved")
+    expect log.lines().size == 50
+
+    // The same chip only leaks in the same way if it gets the same patterns in the same order.
+    var twin = Chip(secret, 50, random.stream(3, Int(Stream.leaks)))
+    for line in log.lines() {
+      expect word.from_hex(line.cut(' ').0) is some(written)
+        and line == "0x{written.hex(1)} 0x{twin.probe(written).hex(1)}"
+    }
+  })
+}
+
 test "wrong options leave the saved log alone" with scenarios {
   with_tool(() => {
     write_file("run.log", "5 c\n")
