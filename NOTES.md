@@ -14,7 +14,7 @@
 7. With a log, "only one", "exactly" and "no code" are true of all codes of that size.
 8. The order and repetition of a log's lines never change the verdict or the codes.
 9. No log crashes the program.
-10. A settled run's saved log settles on the same code.
+10. A settled run's saved log settles on the same code, given as many `--steps`.
 
 ## Other rules
 ### Chips and codes

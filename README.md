@@ -1,6 +1,6 @@
 # Hidden Memory Code Finder
 
-Some memory chips silently correct one bad bit, and can damage a good one when two go bad. `codefinder` invents such a chip, and deduces its secret parity equations from those wrong corrections alone. Then it says which cells really leaked in a failure.
+Some memory chips silently correct one bad bit, and can damage a good one when two go bad. `codefinder` invents such a chip, and deduces its secret parity equations from those wrong corrections alone. Then it says which cells really leaked in a failure. It does the same for [a real chip](#a-real-chip), from a tester's log.
 
     $ stet build -o tmp/codefinder
     $ tmp/codefinder --data-bits 16
@@ -30,12 +30,40 @@ d0 is the lowest data bit, and c0 is a hidden check bit. Each check bit is the X
 | Stop early, and see the rival codes | `tmp/codefinder --data-bits 64 --reads 450` |
 | Hide your own code, and explain writing 1 but reading 0 | `tmp/codefinder --secret b,d,e --failure 1 0` |
 
-The budget is `--reads` tests of the chip, and `--steps` tries of an equation in a code. `--codes` limits how many codes are printed, and `--help` has the defaults. The exit code is 0 if one code is left, 1 if the budget ran out first, 2 for a wrong option and 3 if output was lost.
+The budget is `--reads` tests of the chip, and `--steps` tries of an equation in a code. `--codes` limits how many codes are printed, and `--help` has the defaults. The exit code is 0 if one code is left, 1 if that isn't settled, 2 for a wrong option or a bad log, 3 if output was lost or couldn't be saved, and 4 if no code explains a log.
+
+## A real chip
+A log has a line for each read, with the word written and the word read, in hex. `#` starts a comment. `--log -` reads standard input, and `--save FILE` writes a simulated run as a log.
+
+    $ cat chip.log
+    # bank 0
+    0x5 0xc
+    $ tmp/codefinder --log chip.log --data-bits 4 --check-bits 3
+    Log: 4 data bits, 3 hidden check bits.
+    Tests: 1 read showed 1 wrong correction.
+
+    Settled: only one code explains the wrong corrections, apart from relabeling its check bits.
+    ...
+
+`--log` needs both sizes, and can't go with `--secret`, `--leak`, `--reads` or `--save`. A line is refused, by its number, if it's malformed, is wider than the chip, or turns two or more 0s into 1s.
+
+| The verdict | Exit code |
+|-|-|
+| Settled: only one code | 0 |
+| Not settled: exactly N codes | 1 |
+| Not settled: more codes than are shown | 1 |
+| Not settled: the budget of steps ran out | 1 |
+| Not settled: the log says too little to search | 1 |
+| No code of this size | 4 |
+
+If it's not settled, `--next 200` lists 200 patterns to write. Add their reads to the log, and run it again. From an empty log, a chip of 64 data bits and 8 check bits at 50% leak takes about five such rounds. Every pattern with one or two 1s, written 30 times each, settles it too.
+
+**When a log says too little.** The sieve takes in the data bits from d0 up, and can only use a wrong correction once it has reached the highest 1 in either word. It gives up rather than hold more than 16,777,216 candidates, or make more than 1,000,000,000 trials of a wrong correction on a candidate. That keeps a run to some seconds and under 1 GB, besides what a very long log or a large `--codes` or `--steps` needs. Neither limit applies within 16 data bits, or while there are at most 8,192 candidates. Random patterns on a wide chip nearly all have a high bit set, so even a million of them can say too little. Use `--next` then.
 
 ## How it works
 A 1 is a charged cell, and a leak makes it 0. So if a 0 comes back as a 1, the decoder flipped it, and it did that to make the data agree with the check cells. Those can only have lost charge. So **each hidden equation that's odd on the word read is odd on the word written** (src/clue.stet).
 
-That tests one equation at a time, with two population counts. A sieve keeps every mask that passes, and takes in another data bit whenever it has thinned out (src/sieve.stet). Each next pattern is chosen to put some of the remaining masks at risk (src/planner.stet). When few are left, a search lists the sets of them that correct every single bad bit (src/assembly.stet), and testing goes on until there's just one (src/finder.stet).
+That tests one equation at a time, with two population counts. A sieve keeps every mask that passes, and takes in another data bit whenever it has thinned out (src/sieve.stet). Each next pattern is chosen to put some of the remaining masks at risk (src/planner.stet). When few are left, a search lists the sets of them that correct every single bad bit (src/assembly.stet), and testing goes on until there's just one (src/finder.stet). A log's wrong corrections go through the same sieve, the narrowest first, and are searched once (src/solver.stet).
 
 ## What's proved
 These hold for every chip, seed and budget. A code has 3 to 8 different equations, none of them empty, with each data bit in at least two and no two bits in just the same ones. Any such set of equations is accepted as a code, and no other.
@@ -49,14 +77,25 @@ These hold for every chip, seed and budget. A code has 3 to 8 different equation
 - Each fault that's found for a failure causes it, none that causes it is missing, and none is there twice.
 - Only charged cells leak, and a single leak never shows. The decoder flips a data bit if that makes the data agree with the check cells, and otherwise leaves the data alone.
 
-The proofs stop at the values that `investigate` (src/main.stet) and `raw_faults` (src/diagnosis.stet) return. They don't say that a run ends, that it doesn't panic, or that it finds any code.
+The first six are about an invented chip. These hold for every log, once its lines have been turned into words:
+
+- A read is refused just if it's wider than the chip, or turns two or more 0s into 1s. Each other read is counted, and it's kept just if it's a wrong correction.
+- The proposed codes have the given size and are all different. Under each, some leak causes each of the log's wrong corrections.
+- "Only one", "exactly N" and "no code" are true of all codes of that size. "More codes than are shown" means that `--codes` are shown, and that there's another.
+- Two logs with the same wrong corrections get the same verdict and codes, whatever the order and repetition of their lines.
+- The steps are said to have run out just when they stopped the search, and a log never says too little at 16 data bits or fewer.
+
+The proofs stop at the values that `investigate` (src/main.stet), `solve` (src/solver.stet) and `raw_faults` (src/diagnosis.stet) return. They don't say that a run ends, that it doesn't panic, or that it finds any code.
 
 ## What's only tested
 - The options, the printed report and the exit code. test/replay.py checks the printed codes and the whole list of faults against a separate model of the chip, up to 64 data bits. On small chips, it also compares the verdict with trying every code.
+- Turning a log's lines into words, the numbers of bad lines, and that no log causes a crash.
+- The limits on a log's candidates and trials, the patterns of `--next`, and that the logs above settle. test/logs.py tries those at full size.
+- That `--save` writes every read in order, and that a settled run's log settles on the same code.
 - That usual chips settle within the default budget, and that a search that's stopped shows the codes that it should.
 - That the search counts its steps, and so stops at `--steps`.
 - The order of the codes and of the faults.
 - That cells leak as often as `--leak` says, and that an invented code has the size that was asked for.
 
 ## What's checked at run time
-The program panics, and prints no report, if the search puts together equations that aren't a code, if a finished search finds no code, or if a wrong correction is wider than the chip.
+The program panics, and prints no report, if the search puts together equations that aren't a code, if a finished search finds no code for an invented chip, or if that chip gives a wrong correction that's wider than it is.
