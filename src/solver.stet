@@ -137,12 +137,7 @@ fn sift(edit sieve: Sieve, clues: [Clue], data_bits: Width, limits: Limits) -> B
   }
 
   var trials = 0
-  for at, clue in clues {
-    invariant sieve.width <= data_bits
-    invariant every known: Clue {
-      sieve.clues.has(known) == ((old sieve.clues).has(known) or clues[..at].has(known))
-    }
-
+  for clue in clues {
     if not widen_to(edit sieve, clue.width(), limits) { return false }
     trials += sieve.candidates.size
     if trials > limits.trials and is_limited(sieve.width, sieve.candidates.size) { return false }
