@@ -1,8 +1,7 @@
 # Notes
 
 ## Open questions about the spec
-- **Is the report printed if `--save` can't write its file?** We say yes, since the run did finish. The exit code is 3 all the same.
-- **What if a log's size has no code at all,** such as 64 data bits and 3 check bits? We say that it's a wrong option, with exit code 2, as it is for an invented chip. It isn't the log's fault, which exit code 4 would suggest.
+- **If `--check-bits` is left out, is a log settled once the fewest check bits that fit have just one code?** We say no: it has to be the only code with any number from 3 to 8, or rule 2 would break. So a chip with a check bit to spare, whose equations make a code without one of them, never settles until `--check-bits` is given. That's common if it has more check bits than its data bits need, but rare at 64 data bits.
 
 ## Rules that must always hold
 1. Every code that I'm shown explains all the wrong corrections that were observed, or that are in my log.
@@ -11,14 +10,14 @@
 4. A search that its budget stopped never says that its answer is the only one.
 5. Every raw fault that I'm shown would cause my failure, and none that would is left out.
 6. Only charged cells leak, and a single leak never shows.
-7. With a log, "only one", "exactly" and "no code" are true of all codes of that size.
+7. With a log, "only one", "exactly" and "no code" are true of all codes of that size. If `--check-bits` is left out, they're true of all codes with 3 to 8 check bits.
 8. The order and repetition of a log's lines never change the verdict or the codes.
 9. No log crashes the program.
-10. A settled run's saved log settles on the same code, given as many `--steps`.
+10. A settled run's saved log settles on the same code, given its run's two sizes and as many `--steps`.
 
 ## Other rules
 ### Chips and codes
-- A word has up to 64 data bits and up to 8 check bits. The finder is told both counts, and nothing else about the code.
+- A word has up to 64 data bits and up to 8 check bits. The finder is told both counts, or for a log perhaps just the data bits, and nothing else about the code.
 - No check bit is wasted: no equation is empty, and no two are the same.
 - Check cells leak as data cells do, each by itself. No cell stores its value inverted.
 - The decoder leaves the data alone if the failed checks match no data bit.
@@ -34,7 +33,7 @@
 - A search that finishes on its very last read or step wasn't stopped, so it's settled.
 - A search that the steps stop always says so. Steps are spent a list of candidates at a time, so some may be left over.
 - No code is shown until the sieve has reached every data bit, even with steps to spare.
-- The codes shown are the first in the order of their masks, and the chip's needn't be among them.
+- The codes shown are the first by their number of check bits and then by their masks, and the chip's needn't be among them.
 - The number in "exactly 1,663,200 codes" has commas.
 
 ### Simulated runs
@@ -44,9 +43,12 @@
 - If `--codes` cuts the list short, the report only says that other codes may explain the wrong corrections.
 - "(the chip's secret)" is added after the search, which never sees the secret.
 - `--save` replaces its file, whether or not the run settled, and leaves it alone if the options are wrong.
+- If `--save` can't write its file, the report is still printed, and the exit code is 3.
 
 ### Logs
 - Only wrong corrections rule codes out. Any other read is just counted, even one that no code could give.
+- A given size that has no code at all, such as 64 data bits and 3 check bits, is a wrong option, with exit code 2.
+- If `--check-bits` is left out, the sizes are searched from the fewest check bits up, and share `--steps` and `--codes`. A size that has no code at all takes no steps.
 - `--leak` and `--reads` are refused with `--log` even at their default values.
 - A comment may hold any bytes, and a byte-order mark at the start is skipped.
 - A word is too wide by its value, so it may have any number of leading zeros.
