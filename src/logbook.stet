@@ -1,17 +1,17 @@
 // A tester's log, which has a line such as "0x5 0xc" for each word written and the word read back.
 import ./clue { Clue, observe }
-import ./code { Shape }
+import ./code { DataBits }
 import ./word { Word }
 
 const blanks = ascii_set(" \t")
 
 // What a log says. The clues are in the order that they first appeared.
 pub type Logbook {
-  pub readonly shape: Shape,
+  pub readonly data_bits: DataBits,
   pub readonly reads: Size = 0,
   pub readonly clues: Set<Clue> = Set(),
 }
-  claim every clue in @clues { clue.width() <= @shape.data_bits }
+  claim every clue in @clues { clue.width() <= @data_bits }
 
 pub table BadLine | message: LogLine {
   malformed       | "expected the word written and the word read, in hex of up to 64 bits"
@@ -19,7 +19,7 @@ pub table BadLine | message: LogLine {
   several_flips   | "two or more 0s came back as 1s, and a decoder only flips one bit"
 }
 
-pub fn Logbook.new(shape: Shape) -> Logbook { Logbook { shape } }
+pub fn Logbook.new(data_bits: DataBits) -> Logbook { Logbook { data_bits } }
 
 // The line comes without its LF or CRLF.
 pub fn Logbook.add_line(edit self, line: [u8]) {
@@ -34,8 +34,8 @@ pub fn Logbook.add_line(edit self, line: [u8]) {
 
 pub fn Logbook.add_read(edit self, written: Word, read: Word) {
   claim fails
-    == (max(written, read) > word.low_bits(@shape.data_bits) or (read & ~written).count_ones() >= 2)
-  claim @shape == old @shape and @reads == old @reads + Int(succeeds)
+    == (max(written, read) > word.low_bits(@data_bits) or (read & ~written).count_ones() >= 2)
+  claim @data_bits == old @data_bits and @reads == old @reads + Int(succeeds)
 
   // Each wrong correction becomes a clue, and nothing else does.
   claim every clue: Clue {
@@ -43,7 +43,7 @@ pub fn Logbook.add_read(edit self, written: Word, read: Word) {
       == ((old @clues).has(clue) or (succeeds and clue.written == written and clue.read == read))
   }
 
-  if (written | read).bit_width() > @shape.data_bits { fail BadLine.too_wide }
+  if (written | read).bit_width() > @data_bits { fail BadLine.too_wide }
   if (read & ~written).count_ones() > 1 { fail BadLine.several_flips }
 
   @reads += 1

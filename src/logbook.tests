@@ -1,5 +1,5 @@
 fn book_of(lines: [Str], data_bits: code.DataBits = 8) -> Logbook {
-  var book = Logbook(Shape { data_bits, check_bits: 8 })
+  var book = Logbook(data_bits)
   for line in lines { book.add_line(line) }
   book
 }

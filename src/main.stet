@@ -7,7 +7,7 @@ import io
 import random
 import ./chip { Chip }
 import ./clue { Clue }
-import ./code { Code, Shape }
+import ./code { Code, DataBits }
 import ./diagnosis { Failure }
 import ./finder { Finding }
 import ./logbook { BadLine, Logbook }
@@ -33,26 +33,30 @@ fn run_simulation(given: Options) -> Outcome {
   var code_rng = random.stream(given.seed, Int(Stream.code))
   secret = given.secret_code(edit code_rng)
   shape = secret.shape()
-  given_failure = given.given_failure(shape)
+  data_bits = shape.data_bits
+  given_failure = given.given_failure(data_bits)
 
   var history = List<(Word, Word)>()
   finding = investigate(secret, given, edit history)
 
   heading = "Chip: {report.chip_size(shape)}, {given.leak_percent()}% leak, seed {given.seed}.\n"
-  var sections: List<Text> = [heading + report.summary(finding, shape)]
-  if given.clues { sections.push(report.clue_list(finding.sieve.clues, shape)) }
+  var sections: List<Text> = [heading + report.summary(finding, data_bits)]
+  if given.clues {
+    sections.push(report.clue_list(finding.sieve.clues, data_bits))
+  }
+
   sections.push(report.verdict(finding, given.budget()))
   for index, code in finding.codes {
     sections.push(report.equations(code, index + 1, code == secret))
   }
 
   if (given_failure else last_wrong_correction(finding.sieve.clues)) is some(failure) {
-    sections.push(report.explanations(failure, finding.codes, shape))
+    sections.push(report.explanations(failure, finding.codes, data_bits))
   }
 
   var exit_code: u8 = if finding.verdict is :only_code { 0 } else { 1 }
   if given.save is some(file) {
-    save_log(file.path(), history, shape) catch e {
+    save_log(file.path(), history, data_bits) catch e {
       exit_code = io.report(3, "codefinder: --save: {e}")
     }
   }
@@ -60,29 +64,30 @@ fn run_simulation(given: Options) -> Outcome {
   Outcome { text: sections.join("\n"), exit_code }
 }
 
-fn save_log(file: Path, history: [(Word, Word)], shape: Shape) {
+fn save_log(file: Path, history: [(Word, Word)], data_bits: DataBits) {
   io.save_or_print(file, add => {
-    for (written, read) in history { add("{report.log_line(written, read, shape)}\n") }
+    for (written, read) in history { add("{report.log_line(written, read, data_bits)}\n") }
   })
 }
 
 fn run_on_log(file: Path?, given: Options) -> Outcome {
   shape = given.shape()
-  given_failure = given.given_failure(shape)
-  book = read_log(file, shape)
+  data_bits = shape.data_bits
+  given_failure = given.given_failure(data_bits)
+  book = read_log(file, data_bits)
 
-  solution = solver.solve(book, given.codes, given.steps, solver.usual_limits)
+  solution = solver.solve(book, shape.check_bits, given.codes, given.steps, solver.usual_limits)
 
   heading = "Log: {report.chip_size(shape)}.\n"
   var sections: List<Text> = [heading + report.log_summary(book, solution)]
-  if given.clues { sections.push(report.clue_list(book.clues, shape)) }
+  if given.clues { sections.push(report.clue_list(book.clues, data_bits)) }
   sections.push(report.log_verdict(solution, given.steps))
   for index, code in solution.codes {
     sections.push(report.equations(code, index + 1, is_secret: false))
   }
 
   if (given_failure else last_wrong_correction(book.clues)) is some(failure) {
-    sections.push(report.explanations(failure, solution.codes, shape))
+    sections.push(report.explanations(failure, solution.codes, data_bits))
   }
 
   if given.next is some(count) and solution.verdict.is_open {
@@ -90,15 +95,15 @@ fn run_on_log(file: Path?, given: Options) -> Outcome {
     var rng = random.stream(given.seed, Int(Stream.tests) + book.reads)
     patterns =
       List.filled_by(count, _ => planner.next_pattern(solution.sieve, shape.check_bits, edit rng))
-    sections.push(report.pattern_list(patterns, shape))
+    sections.push(report.pattern_list(patterns, data_bits))
   }
 
   Outcome { text: sections.join("\n"), exit_code: solution.verdict.exit_code }
 }
 
 // Reads standard input if there's no file.
-fn read_log(file: Path?, shape: Shape) -> Logbook {
-  var book = Logbook(shape), line_number = 0
+fn read_log(file: Path?, data_bits: DataBits) -> Logbook {
+  var book = Logbook(data_bits), line_number = 0
   io.reader_or_stdin(file).each_line(line => {
     line_number += 1
     book.add_line(line)

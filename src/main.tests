@@ -1,5 +1,6 @@
 // These tests run the real main on a simulated machine.
 import server/scenarios { CommandResult, read_file, run_command, start_command, write_file }
+import ./code { Shape }
 import ./helpers { some_code }
 
 fn with_tool(scene: fn()) { scenarios.run(main, autostart: false, scene) }
@@ -477,18 +478,19 @@ test "a settled run's reads settle on the same code, within its steps and any li
   set_time_limit(120s)
   var rng = random.new(seed)
   secret = some_code(edit rng)
-  var memory = Chip(secret, 50, random.stream(seed, 1)), book = Logbook(secret.shape())
+  shape = secret.shape()
+  var memory = Chip(secret, 50, random.stream(seed, 1)), book = Logbook(shape.data_bits)
   budget = finder.Budget { reads: rng.below(600), steps: 20_000, codes: 1 + rng.below(3) }
-  finding = finder.find_code(secret.shape(), budget, edit rng, written => {
+  finding = finder.find_code(shape, budget, edit rng, written => {
     read = memory.probe(written)
-    book.add_line(report.log_line(written, read, secret.shape())) catch _ { panic("refused") }
+    book.add_line(report.log_line(written, read, shape.data_bits)) catch _ { panic("refused") }
     read
   })
 
   expect book.reads == finding.reads and book.clues.keys() == finding.sieve.clues.keys()
   if finding.verdict is :only_code {
     no_room = solver.Limits { candidates: 0, trials: 0 }
-    solution = solver.solve(book, budget.codes, finding.steps, no_room)
+    solution = solver.solve(book, shape.check_bits, budget.codes, finding.steps, no_room)
     expect solution.verdict == :only_code and solution.codes == [secret]
   }
 }

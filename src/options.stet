@@ -73,10 +73,10 @@ pub fn Options.shape(self) -> Shape {
   shape
 }
 
-pub fn Options.given_failure(self, shape: Shape) -> Failure? {
+pub fn Options.given_failure(self, data_bits: DataBits) -> Failure? {
   (written, read) = try @failure
-  if (written.bits | read.bits).bit_width() > shape.data_bits {
-    fail Invalid { message: "--failure: the chip has only {shape.data_bits} data bits" }
+  if (written.bits | read.bits).bit_width() > data_bits {
+    fail Invalid { message: "--failure: the chip has only {data_bits} data bits" }
   }
 
   if written == read {

@@ -1,6 +1,6 @@
 // Words the results for the terminal.
 import ./clue { Clue }
-import ./code { Code, Fault, Shape }
+import ./code { Code, DataBits, Fault, Shape }
 import ./diagnosis { Failure }
 import ./finder { Budget, Finding }
 import ./logbook { Logbook }
@@ -11,14 +11,15 @@ import ./word { Word }
 const settled =
   "Settled: only one code explains the wrong corrections, apart from relabeling its check bits.\n"
 
-pub fn summary(finding: Finding, shape: Shape) -> Text {
-  tests_line(finding.reads, finding.sieve.clues) + search_line(finding.steps, finding.sieve, shape)
+pub fn summary(finding: Finding, data_bits: DataBits) -> Text {
+  tests_line(finding.reads, finding.sieve.clues)
+    + search_line(finding.steps, finding.sieve, data_bits)
 }
 
 pub fn log_summary(book: Logbook, solution: Solution) -> Text {
   var text = tests_line(book.reads, book.clues)
   if solution.verdict is :out_of_steps | :too_vague {
-    text.add(search_line(solution.steps, solution.sieve, book.shape))
+    text.add(search_line(solution.steps, solution.sieve, book.data_bits))
   }
 
   text
@@ -33,16 +34,18 @@ fn tests_line(reads: Size, clues: Set<Clue>) -> Text {
   "Tests: {reads.with_noun("read", "reads")} showed {seen}.\n"
 }
 
-fn search_line(steps: Size, sieve: Sieve, shape: Shape) -> Text {
+fn search_line(steps: Size, sieve: Sieve, data_bits: DataBits) -> Text {
   // The empty mask is always a candidate, but it's no equation.
   candidates = (sieve.candidates.size - 1).with_noun("candidate equation", "candidate equations")
-  "Search: {steps.with_noun("step", "steps")}, with {candidates} left for {sieve.width} of {shape.data_bits} data bits.\n"
+  "Search: {steps.with_noun("step", "steps")}, with {candidates} left for {sieve.width} of {data_bits} data bits.\n"
 }
 
-pub fn clue_list(clues: Set<Clue>, shape: Shape) -> Text {
+pub fn clue_list(clues: Set<Clue>, data_bits: DataBits) -> Text {
   var text = "Wrong corrections:{if clues.is_empty() { " none" } else { "" }}\n"
   for clue in clues {
-    text.add("  {exchange(clue.written, clue.read, shape)}: d{clue.flipped_bit()} was flipped\n")
+    text.add(
+      "  {exchange(clue.written, clue.read, data_bits)}: d{clue.flipped_bit()} was flipped\n"
+    )
   }
 
   text
@@ -83,20 +86,19 @@ fn ran_out(budget: Str, codes: [Code]) -> Text {
 
 // Shows each equation as a mask, and as a row with a # for each of its data bits.
 pub fn equations(code: Code, number: Int, is_secret: Bool) -> Text {
-  shape = code.shape()
+  data_bits = code.shape().data_bits
   var text = "Code {number}{if is_secret { " (the chip's secret)" } else { "" }}:\n"
   for check, equation in code.equations {
-    row = equation.to_radix(2, shape.data_bits).replace("0", ".").replace("1", "#")
-    text.add("  c{check}  {hex(equation, shape)}  {row}\n")
+    row = equation.to_radix(2, data_bits).replace("0", ".").replace("1", "#")
+    text.add("  c{check}  {hex(equation, data_bits)}  {row}\n")
   }
 
   text
 }
 
-pub fn explanations(failure: Failure, codes: [Code], shape: Shape) -> Text {
+pub fn explanations(failure: Failure, codes: [Code], data_bits: DataBits) -> Text {
   wrong_bits = cell_names("d", failure.written ^ failure.read).join(" ")
-  var text =
-    "Failure: {exchange(failure.written, failure.read, shape)}, so {wrong_bits} came back wrong.\n"
+  var text = "Failure: {exchange(failure.written, failure.read, data_bits)}, so {wrong_bits} came back wrong.\n"
   if codes.is_empty() { text.add("  It can't be explained without a code.\n") }
   for index, code in codes {
     faults = diagnosis.raw_faults(code, failure)
@@ -113,15 +115,15 @@ pub fn explanations(failure: Failure, codes: [Code], shape: Shape) -> Text {
   text
 }
 
-pub fn pattern_list(patterns: [Word], shape: Shape) -> Text {
+pub fn pattern_list(patterns: [Word], data_bits: DataBits) -> Text {
   var text = "Patterns to write next:\n"
-  for pattern in patterns { text.add("  {hex(pattern, shape)}\n") }
+  for pattern in patterns { text.add("  {hex(pattern, data_bits)}\n") }
   text
 }
 
 // A line of a log, as --save writes it.
-pub fn log_line(written: Word, read: Word, shape: Shape) -> Text {
-  "{hex(written, shape)} {hex(read, shape)}"
+pub fn log_line(written: Word, read: Word, data_bits: DataBits) -> Text {
+  "{hex(written, data_bits)} {hex(read, data_bits)}"
 }
 
 fn fault_text(fault: Fault) -> Text {
@@ -137,8 +139,8 @@ fn cell_names(prefix: Str, cells: u64) -> List<Text> {
   names
 }
 
-fn exchange(written: Word, read: Word, shape: Shape) -> Text {
-  "wrote {hex(written, shape)}, read {hex(read, shape)}"
+fn exchange(written: Word, read: Word, data_bits: DataBits) -> Text {
+  "wrote {hex(written, data_bits)}, read {hex(read, data_bits)}"
 }
 
-fn hex(mask: Word, shape: Shape) -> Text { "0x{mask.hex(shape.data_bits.ceil_div(4))}" }
+fn hex(mask: Word, data_bits: DataBits) -> Text { "0x{mask.hex(data_bits.ceil_div(4))}" }

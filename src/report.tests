@@ -30,8 +30,8 @@ test "an equation's row has its highest data bit first, as its mask does" {
 }
 
 test "a failure can have several explanations, or none" {
-  shape = hamming().shape()
-  expect explanations(Failure { written: 0b0001, read: 0 }, [hamming()], shape).lines() == [
+  data_bits = hamming().shape().data_bits
+  expect explanations(Failure { written: 0b0001, read: 0 }, [hamming()], data_bits).lines() == [
     "Failure: wrote 0x1, read 0x0, so d0 came back wrong.",
     "  Under code 1, one of these 4 sets of cells leaked:",
     "    c0 c1",
@@ -40,8 +40,9 @@ test "a failure can have several explanations, or none" {
     "    d0 c0 c1",
   ]
   impossible = Failure { written: 0, read: 0b1000 }
-  expect explanations(impossible, [hamming()], shape).ends_with("no leak could cause it.\n")
-  expect explanations(impossible, [], shape).ends_with("It can't be explained without a code.\n")
+  expect explanations(impossible, [hamming()], data_bits).ends_with("no leak could cause it.\n")
+  expect explanations(impossible, [], data_bits)
+    .ends_with("It can't be explained without a code.\n")
 }
 
 expect fault_text(Fault { data: 0x8000_0000_0000_0001, checks: 0x81 }) == "d0 d63 c0 c7"

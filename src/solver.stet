@@ -1,7 +1,7 @@
 // Finds the codes that explain a log, where there's no chip to test further.
 import ./assembly { Assembly }
 import ./clue { Clue, observe }
-import ./code { Code }
+import ./code { CheckBits, Code, Shape }
 import ./finder { CodeCount }
 import ./logbook { Logbook }
 import ./sieve { Sieve }
@@ -31,14 +31,20 @@ pub table Verdict | is_open: Bool | exit_code: u8 {
 
 pub data Solution { verdict: Verdict, codes: List<Code>, sieve: Sieve, steps: Size }
 
-pub fn solve(book: Logbook, max_codes: CodeCount, max_steps: Size, limits: Limits) -> Solution {
-  claim every code in result.codes { fits(code, book) }
+pub fn solve(
+  book: Logbook,
+  check_bits: CheckBits,
+  max_codes: CodeCount,
+  max_steps: Size,
+  limits: Limits,
+) -> Solution {
+  claim every code in result.codes { fits(code, book, check_bits) }
   claim result.codes.all_distinct(code => code)
 
   // "Only one", "exactly N" and "no code" are true of all codes, and not just of those it tried.
   claim if result.verdict is :only_code | :tied | :no_code {
     every code: Code {
-      if fits(code, book) { result.codes.has(code) }
+      if fits(code, book, check_bits) { result.codes.has(code) }
     }
   }
 
@@ -47,27 +53,28 @@ pub fn solve(book: Logbook, max_codes: CodeCount, max_steps: Size, limits: Limit
   claim if result.verdict is :no_code { result.codes.is_empty() }
   claim if result.verdict is :more_codes {
     result.codes.size == max_codes
-      and any code: Code { fits(code, book) and not result.codes.has(code) }
+      and any code: Code { fits(code, book, check_bits) and not result.codes.has(code) }
   }
 
   // It only gives up if a budget or a limit stops it.
   claim (result.verdict is :out_of_steps)
     == (finder.surviving_codes returned Assembly { ending: :out_of_steps, .. })
-  claim if result.verdict is :too_vague { book.shape.data_bits > 16 }
+  claim if result.verdict is :too_vague { book.data_bits > 16 }
   claim result.codes.size <= max_codes and result.steps <= max_steps
 
   var sieve = Sieve(), steps_left = max_steps
-  if not sift(edit sieve, in_sieve_order(book.clues), book.shape.data_bits, limits) {
+  if not sift(edit sieve, in_sieve_order(book.clues), book.data_bits, limits) {
     return Solution { verdict: :too_vague, codes: [], sieve, steps: 0 }
   }
 
+  shape = Shape { data_bits: book.data_bits, check_bits }
   prove every code: Code {
-    fits(code, book) == finder.is_survivor(code, book.shape, sieve.clues)
+    fits(code, book, check_bits) == finder.is_survivor(code, shape, sieve.clues)
   } by {
-    fits_if_allowed(code, book)
+    fits_if_allowed(code, book, check_bits)
   }
 
-  found = finder.surviving_codes(sieve, book.shape, max_codes, edit steps_left)
+  found = finder.surviving_codes(sieve, shape, max_codes, edit steps_left)
   verdict: Verdict = match found.ending {
     :complete if found.codes.is_empty() => :no_code
     :complete if found.codes.size == 1 => :only_code
@@ -83,13 +90,14 @@ pub fn solve(book: Logbook, max_codes: CodeCount, max_steps: Size, limits: Limit
 pub proof fn order_is_ignored(
   a: Logbook,
   b: Logbook,
+  check_bits: CheckBits,
   codes: CodeCount,
   steps: Size,
   limits: Limits,
 ) {
-  require a.shape == b.shape, every clue: Clue { a.clues.has(clue) == b.clues.has(clue) }
-  claim if solve(a, codes, steps, limits) returns first {
-    if solve(b, codes, steps, limits) returns second {
+  require a.data_bits == b.data_bits, every clue: Clue { a.clues.has(clue) == b.clues.has(clue) }
+  claim if solve(a, check_bits, codes, steps, limits) returns first {
+    if solve(b, check_bits, codes, steps, limits) returns second {
       first.verdict == second.verdict and first.codes == second.codes
     }
   }
@@ -98,14 +106,16 @@ pub proof fn order_is_ignored(
 }
 
 // The code has the log's size, and for each of its wrong corrections, some leak makes it give that.
-spec fn fits(code: Code, book: Logbook) -> Bool {
-  code.shape() == book.shape and every clue in book.clues { code.can_give(clue.written, clue.read) }
+spec fn fits(code: Code, book: Logbook, check_bits: CheckBits) -> Bool {
+  code.shape() == Shape { data_bits: book.data_bits, check_bits }
+    and every clue in book.clues { code.can_give(clue.written, clue.read) }
 }
 
-proof fn fits_if_allowed(code: Code, book: Logbook) {
-  claim fits(code, book) == finder.is_survivor(code, book.shape, book.clues)
+proof fn fits_if_allowed(code: Code, book: Logbook, check_bits: CheckBits) {
+  claim fits(code, book, check_bits)
+    == finder.is_survivor(code, Shape { data_bits: book.data_bits, check_bits }, book.clues)
 
-  if code.shape() == book.shape {
+  if code.shape() == Shape { data_bits: book.data_bits, check_bits } {
     prove every clue in book.clues {
       code.can_give(clue.written, clue.read) == clue.is_explained_by(code)
     } by {

@@ -13,8 +13,8 @@ const small_codes =
 
 type Nibble = Int where 0 <= it < 16
 
-fn book_of(shape: Shape, reads: [(Word, Word)]) -> Logbook {
-  var book = Logbook(shape)
+fn book_of(data_bits: code.DataBits, reads: [(Word, Word)]) -> Logbook {
+  var book = Logbook(data_bits)
   for (written, read) in reads { book.add_read(written, read) }
   book
 }
@@ -35,16 +35,17 @@ test "whatever the log, it agrees with trying every leak on every code" (
   reads = lines
     .map(((written, read)) => (Word(written), Word(read)))
     .filter(((written, read)) => (read & ~written).count_ones() <= 1)
-  book = book_of(small_shape, reads)
+  book = book_of(small_shape.data_bits, reads)
   max_steps: Size = if steps is some(few) { 4 * Int(few) } else { ample_steps }
-  solution = solve(book, max_codes, max_steps, usual_limits)
+  solution = solve(book, small_shape.check_bits, max_codes, max_steps, usual_limits)
   survivors = small_codes
     .map(equations => Code(equations))
     .filter(code => book.clues.all(clue => can_cause(code, clue)))
 
   expect solution.steps <= max_steps and survivors.starts_with(solution.codes)
   if solution.verdict is :out_of_steps {
-    expect solve(book, max_codes, ample_steps, usual_limits).steps > max_steps
+    expect solve(book, small_shape.check_bits, max_codes, ample_steps, usual_limits).steps
+      > max_steps
     return
   }
 
@@ -61,30 +62,30 @@ test "enough random patterns give away the code of a narrow chip" {
   (data_bits, check_bits) = each((4, 3), (8, 4), (16, 5), (24, 6))
   var rng = random.new(1)
   secret = chip.invent_code(Shape { data_bits, check_bits }, edit rng)
-  book = book_of(secret.shape(), random_reads(secret, 3000, edit rng))
-  solution = solve(book, 4, ample_steps, usual_limits)
+  book = book_of(data_bits, random_reads(secret, 3000, edit rng))
+  solution = solve(book, check_bits, 4, ample_steps, usual_limits)
   expect solution.verdict == :only_code and solution.codes == [secret]
 }
 
 test "the sieve holds as many candidates as its limit, and no more" {
   limits = Limits { ..usual_limits, candidates: 1 << 17 }
-  expect solve(Logbook(Shape { data_bits: 17, check_bits: 5 }), 4, 0, limits).verdict
-    == :out_of_steps
+  expect solve(Logbook(17), 5, 4, 0, limits).verdict == :out_of_steps
 
-  solution = solve(Logbook(Shape { data_bits: 18, check_bits: 5 }), 4, 0, limits)
+  solution = solve(Logbook(18), 5, 4, 0, limits)
   expect solution.verdict == :too_vague and solution.codes.is_empty() and solution.steps == 0
   expect solution.sieve.width == 17
 }
 
 test "the sieve makes as many trials as its limit, and no more" {
-  book = book_of(Shape { data_bits: 17, check_bits: 5 }, [(1, bit(16))])
-  expect solve(book, 4, 0, Limits { ..usual_limits, trials: 1 << 17 }).verdict == :out_of_steps
-  expect solve(book, 4, 0, Limits { ..usual_limits, trials: (1 << 17) - 1 }).verdict == :too_vague
+  book = book_of(17, [(1, bit(16))])
+  expect solve(book, 5, 4, 0, Limits { ..usual_limits, trials: 1 << 17 }).verdict == :out_of_steps
+  expect solve(book, 5, 4, 0, Limits { ..usual_limits, trials: (1 << 17) - 1 }).verdict
+    == :too_vague
 }
 
 test "no limit stops the sieve at 16 data bits" {
-  book = book_of(Shape { data_bits: 16, check_bits: 5 }, [(1, bit(15))])
-  expect solve(book, 4, 0, no_room).verdict == :out_of_steps
+  book = book_of(16, [(1, bit(15))])
+  expect solve(book, 5, 4, 0, no_room).verdict == :out_of_steps
 }
 
 test "the order and repetition of the reads change nothing, even at the limit of trials" {
@@ -97,8 +98,8 @@ test "the order and repetition of the reads change nothing, even at the limit of
   var verdicts = Set<Verdict>()
   for trials in 0..2_000_000 by 100_000 {
     limits = Limits { ..usual_limits, trials }
-    solution = solve(book_of(secret.shape(), reads), 4, 100_000, limits)
-    expect solve(book_of(secret.shape(), mixed), 4, 100_000, limits) == solution
+    solution = solve(book_of(18, reads), 5, 4, 100_000, limits)
+    expect solve(book_of(18, mixed), 5, 4, 100_000, limits) == solution
     verdicts.add(solution.verdict)
   }
 
