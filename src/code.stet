@@ -3,12 +3,13 @@ part proofs/code
 
 import ./word { Position, Width, Word, bit, is_rising, low_bits, parity }
 
+pub const min_check_bits = 3
 pub const max_check_bits = 8
 
 // A set of check bits, in which bit i stands for check bit i.
 pub type Checks = u8
 pub type DataBits = Int where 2 <= it <= word.max_bits
-pub type CheckBits = Int where 3 <= it <= max_check_bits
+pub type CheckBits = Int where min_check_bits <= it <= max_check_bits
 
 pub data Shape { data_bits: DataBits, check_bits: CheckBits }
 

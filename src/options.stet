@@ -87,7 +87,7 @@ pub fn Options.given_failure(self, data_bits: DataBits) -> Failure? {
 }
 
 fn fewest_check_bits(data_bits: DataBits) -> CheckBits {
-  var shape = Shape { data_bits, check_bits: 3 }
+  var shape = Shape { data_bits, check_bits: code.min_check_bits }
   while not shape.has_codes() { shape.check_bits += 1 }
   shape.check_bits
 }

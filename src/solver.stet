@@ -1,7 +1,7 @@
 // Finds the codes that explain a log, where there's no chip to test further.
 import ./assembly { Assembly }
 import ./clue { Clue, observe }
-import ./code { CheckBits, Code, Shape }
+import ./code { CheckBits, Code, DataBits, Shape, max_check_bits, min_check_bits }
 import ./finder { CodeCount }
 import ./logbook { Logbook }
 import ./sieve { Sieve }
@@ -21,7 +21,7 @@ const sure_candidates = 2 * finder.crowd_size
 
 // A verdict is open if more reads might settle the chip.
 pub table Verdict | is_open: Bool | exit_code: u8 {
-  only_code       | false         | 0  // No other code of the shape explains the clues.
+  only_code       | false         | 0  // No other code that was asked for explains the clues.
   tied            | true          | 1  // Exactly these two or more do.
   more_codes      | true          | 1  // These do, and others too.
   no_code         | false         | 4  // None does.
@@ -31,9 +31,11 @@ pub table Verdict | is_open: Bool | exit_code: u8 {
 
 pub data Solution { verdict: Verdict, codes: List<Code>, sieve: Sieve, steps: Size }
 
+// Without `check_bits`, a code may have any number of them. It isn't enough to stop at the fewest
+// that fit, since the chip may have more.
 pub fn solve(
   book: Logbook,
-  check_bits: CheckBits,
+  check_bits: CheckBits?,
   max_codes: CodeCount,
   max_steps: Size,
   limits: Limits,
@@ -56,6 +58,18 @@ pub fn solve(
       and any code: Code { fits(code, book, check_bits) and not result.codes.has(code) }
   }
 
+  // If the check bits aren't given, no chip that could have made the log is told it has another
+  // code, or none.
+  claim if check_bits is none {
+    every secret: Code {
+      if secret.shape().data_bits == book.data_bits
+          and every clue in book.clues { secret.can_give(clue.written, clue.read) } {
+        result.verdict is not :no_code
+          and if result.verdict is :only_code { result.codes == [secret] }
+      }
+    }
+  }
+
   // It only gives up if a budget or a limit stops it.
   claim (result.verdict is :out_of_steps)
     == (finder.surviving_codes returned Assembly { ending: :out_of_steps, .. })
@@ -67,14 +81,13 @@ pub fn solve(
     return Solution { verdict: :too_vague, codes: [], sieve, steps: 0 }
   }
 
-  shape = Shape { data_bits: book.data_bits, check_bits }
   prove every code: Code {
-    fits(code, book, check_bits) == finder.is_survivor(code, shape, sieve.clues)
+    fits(code, book, check_bits) == survives(code, book.data_bits, check_bits, sieve.clues)
   } by {
     fits_if_allowed(code, book, check_bits)
   }
 
-  found = finder.surviving_codes(sieve, shape, max_codes, edit steps_left)
+  found = search_each_size(sieve, book.data_bits, check_bits, max_codes, edit steps_left)
   verdict: Verdict = match found.ending {
     :complete if found.codes.is_empty() => :no_code
     :complete if found.codes.size == 1 => :only_code
@@ -86,11 +99,33 @@ pub fn solve(
   Solution { verdict, codes: found.codes, sieve, steps: max_steps - steps_left }
 }
 
+// The sizes share the steps and the room for codes, and those with the fewest check bits go first.
+fn search_each_size(
+  sieve: Sieve,
+  data_bits: DataBits,
+  check_bits: CheckBits?,
+  max_codes: CodeCount,
+  edit steps_left: Size,
+) -> Assembly {
+  proved require sieve.width == data_bits, every clue in sieve.clues { clue.width() <= data_bits }
+
+  var codes = List<Code>()
+  for count in (check_bits else min_check_bits)..=(check_bits else max_check_bits) {
+    shape = Shape { data_bits, check_bits: count }
+    if not shape.has_codes() { continue }
+    found = finder.surviving_codes(sieve, shape, max_codes - codes.size, edit steps_left)
+    codes.append(found.codes)
+    if found.ending is not :complete { return Assembly { codes, ending: found.ending } }
+  }
+
+  Assembly { codes, ending: :complete }
+}
+
 // The order and repetition of a log's lines change nothing, even where a budget or a limit is met.
 pub proof fn order_is_ignored(
   a: Logbook,
   b: Logbook,
-  check_bits: CheckBits,
+  check_bits: CheckBits?,
   codes: CodeCount,
   steps: Size,
   limits: Limits,
@@ -106,16 +141,24 @@ pub proof fn order_is_ignored(
 }
 
 // The code has the log's size, and for each of its wrong corrections, some leak makes it give that.
-spec fn fits(code: Code, book: Logbook, check_bits: CheckBits) -> Bool {
-  code.shape() == Shape { data_bits: book.data_bits, check_bits }
+spec fn fits(code: Code, book: Logbook, check_bits: CheckBits?) -> Bool {
+  has_size(code, book.data_bits, check_bits)
     and every clue in book.clues { code.can_give(clue.written, clue.read) }
 }
 
-proof fn fits_if_allowed(code: Code, book: Logbook, check_bits: CheckBits) {
-  claim fits(code, book, check_bits)
-    == finder.is_survivor(code, Shape { data_bits: book.data_bits, check_bits }, book.clues)
+spec fn has_size(code: Code, data_bits: Int, check_bits: CheckBits?) -> Bool {
+  code.shape().data_bits == data_bits
+    and if check_bits is some(count) { code.equations.size == count }
+}
 
-  if code.shape() == Shape { data_bits: book.data_bits, check_bits } {
+spec fn survives(code: Code, data_bits: Int, check_bits: CheckBits?, clues: Set<Clue>) -> Bool {
+  has_size(code, data_bits, check_bits) and finder.explains_all(code, clues)
+}
+
+proof fn fits_if_allowed(code: Code, book: Logbook, check_bits: CheckBits?) {
+  claim fits(code, book, check_bits) == survives(code, book.data_bits, check_bits, book.clues)
+
+  if code.shape().data_bits == book.data_bits {
     prove every clue in book.clues {
       code.can_give(clue.written, clue.read) == clue.is_explained_by(code)
     } by {
