@@ -71,17 +71,16 @@ fn save_log(file: Path, history: [(Word, Word)], data_bits: DataBits) {
 }
 
 fn run_on_log(file: Path?, given: Options) -> Outcome {
-  shape = given.shape()
-  data_bits = shape.data_bits
+  data_bits = given.shape().data_bits  // This refuses a size that has no code.
   given_failure = given.given_failure(data_bits)
   book = read_log(file, data_bits)
 
-  solution = solver.solve(book, shape.check_bits, given.codes, given.steps, solver.usual_limits)
+  solution = solver.solve(book, given.check_bits, given.codes, given.steps, solver.usual_limits)
 
-  heading = "Log: {report.chip_size(shape)}.\n"
+  heading = report.log_heading(data_bits, given.check_bits, solution)
   var sections: List<Text> = [heading + report.log_summary(book, solution)]
   if given.clues { sections.push(report.clue_list(book.clues, data_bits)) }
-  sections.push(report.log_verdict(solution, given.steps))
+  sections.push(report.log_verdict(solution, given.check_bits, given.steps))
   for index, code in solution.codes {
     sections.push(report.equations(code, index + 1, is_secret: false))
   }
@@ -93,8 +92,9 @@ fn run_on_log(file: Path?, given: Options) -> Outcome {
   if given.next is some(count) and solution.verdict.is_open {
     // A round may show nothing new, and its patterns mustn't then come back for ever.
     var rng = random.stream(given.seed, Int(Stream.tests) + book.reads)
+    check_bits = given.check_bits else code.max_check_bits
     patterns =
-      List.filled_by(count, _ => planner.next_pattern(solution.sieve, shape.check_bits, edit rng))
+      List.filled_by(count, _ => planner.next_pattern(solution.sieve, check_bits, edit rng))
     sections.push(report.pattern_list(patterns, data_bits))
   }
 

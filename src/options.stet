@@ -17,7 +17,8 @@ pub type PatternCount = Int where 1 <= it <= 100_000
 pub data Options {
   log: cli.FileOrDash?,  // a real chip's reads, in place of a simulated chip
   data_bits: DataBits?,  // data bits in a word, 32 by default
-  check_bits: CheckBits?,  // hidden check bits, by default the fewest that will do
+  // hidden check bits, which may be left out: found from --log, or else the fewest that will do
+  check_bits: CheckBits?,
   secret: Masks?,  // the chip's equations in hex, such as b,d,e, in place of invented ones
   seed: Int = 1,  // decides the code, the leaks and the tests
   leak: Percent?,  // the chance that a charged cell leaks before a read, 50 by default
@@ -32,8 +33,7 @@ pub data Options {
   where log is none or secret is none, "--log is of a real chip, so it can't go with --secret",
     secret is none or (data_bits is none and check_bits is none),
     "--secret sets the chip's size, so it can't go with --data-bits or --check-bits",
-    log is none or (data_bits is not none and check_bits is not none),
-    "--log needs both --data-bits and --check-bits",
+    log is none or data_bits is not none, "--log needs --data-bits",
     log is none or (leak is none and reads is none and save is none),
     "--log is of a real chip, so it can't go with --leak, --reads or --save",
     next is none or log is not none, "--next needs --log"

@@ -1,6 +1,6 @@
 // Words the results for the terminal.
 import ./clue { Clue }
-import ./code { Code, DataBits, Fault, Shape }
+import ./code { CheckBits, Code, DataBits, Fault, Shape }
 import ./diagnosis { Failure }
 import ./finder { Budget, Finding }
 import ./logbook { Logbook }
@@ -14,6 +14,17 @@ const settled =
 pub fn summary(finding: Finding, data_bits: DataBits) -> Text {
   tests_line(finding.reads, finding.sieve.clues)
     + search_line(finding.steps, finding.sieve, data_bits)
+}
+
+pub fn log_heading(data_bits: DataBits, check_bits: CheckBits?, solution: Solution) -> Text {
+  size = match check_bits {
+    some(given) => chip_size(Shape { data_bits, check_bits: given })
+    none if solution.verdict is :only_code =>
+      "{chip_size(solution.codes[0].shape())} (found from the log)"
+    none => "{data_bits} data bits"
+  }
+
+  "Log: {size}.\n"
 }
 
 pub fn log_summary(book: Logbook, solution: Solution) -> Text {
@@ -63,11 +74,13 @@ pub fn verdict(finding: Finding, budget: Budget) -> Text {
   }
 }
 
-pub fn log_verdict(solution: Solution, max_steps: Size) -> Text {
+pub fn log_verdict(solution: Solution, check_bits: CheckBits?, max_steps: Size) -> Text {
   match solution.verdict {
     :only_code => settled
     :tied => "Not settled: exactly {solution.codes.size.with_commas()} codes explain the wrong corrections.\n"
     :more_codes => "Not settled: more codes than are shown explain the wrong corrections.\n"
+    :no_code if check_bits is none =>
+      "No code with 3 to 8 check bits explains the wrong corrections.\n"
     :no_code => "No code of this size explains the wrong corrections.\n"
     :out_of_steps => ran_out(max_steps.with_noun("step", "steps"), solution.codes)
     :too_vague => "Not settled: the log says too little to search. No code was found yet.\n"
