@@ -1,55 +1,19 @@
 #!/usr/bin/env python3
 """Plays a tester with a real chip, at full size, against the built program."""
-import random
-
-from model import can_cause, check_faults, decode, encode, equations, every_code, run, usable_syndromes
+from model import can_cause, equations, every_code, run
+from tester import (SPARSE, check_settled, check_settles_by_next, log_from, log_of, new_chip,
+                    patterns_in, probe, rng)
 
 LARGEST = "--log - --data-bits 64 --check-bits 8"
-rng = random.Random(1)
-
-
-def new_chip(data_bits=64, check_bits=8):
-    return rng.sample(usable_syndromes(check_bits), data_bits)
-
-
-def probe(code, written):
-    """Each charged cell leaks half the time."""
-    return decode(code, written & rng.getrandbits(64), encode(code, written) & rng.getrandbits(8))
-
-
-def log_of(reads):
-    return "".join(f"{written:x} {read:x}\n" for written, read in reads)
-
-
-def log_from(code, patterns):
-    return log_of((written, probe(code, written)) for written in patterns)
-
-
-def patterns_in(text):
-    return [int(word, 16) for word in text.partition("Patterns to write next:\n")[2].split()]
-
-
-def check_settled(text, codes, secret):
-    assert "\nSettled" in text and [equations(code) for code in codes] == [equations(secret)], text
-    check_faults(text, codes)
-
 
 # From an empty log, the suggested patterns settle a chip within 20 rounds.
 for _ in range(3):
-    secret, log = new_chip(), ""
-    for _ in range(20):
-        text, _, codes = run(f"{LARGEST} --next 200", log)
-        if "\nSettled" in text:
-            break
-        assert len(patterns_in(text)) == 200, text
-        log += log_from(secret, patterns_in(text))
-    check_settled(text, codes, secret)
+    check_settles_by_next(LARGEST, new_chip())
 
 assert len(patterns_in(run(f"{LARGEST} --next 100000")[0])) == 100_000
 
 # So does every pattern with one or two 1s, 30 times over, in any order.
-sparse = [1 << high | 1 << low for high in range(64) for low in range(high + 1)] * 30
-for patterns in [sorted(sparse), sorted(sparse, reverse=True), rng.sample(sparse, len(sparse))]:
+for patterns in [sorted(SPARSE), sorted(SPARSE, reverse=True), rng.sample(SPARSE, len(SPARSE))]:
     secret = new_chip()
     text, _, codes = run(LARGEST, log_from(secret, patterns))
     check_settled(text, codes, secret)

@@ -1,0 +1,47 @@
+"""A tester with a real chip, for the scripts about logs to share."""
+import random
+
+from model import check_faults, decode, encode, equations, run, usable_syndromes
+
+# Every pattern with one or two 1s, 30 times over.
+SPARSE = [1 << high | 1 << low for high in range(64) for low in range(high + 1)] * 30
+
+rng = random.Random(1)
+
+
+def new_chip(data_bits=64, check_bits=8):
+    return rng.sample(usable_syndromes(check_bits), data_bits)
+
+
+def probe(code, written):
+    """Each charged cell leaks half the time."""
+    return decode(code, written & rng.getrandbits(64), encode(code, written) & rng.getrandbits(8))
+
+
+def log_of(reads):
+    return "".join(f"{written:x} {read:x}\n" for written, read in reads)
+
+
+def log_from(code, patterns):
+    return log_of((written, probe(code, written)) for written in patterns)
+
+
+def patterns_in(text):
+    return [int(word, 16) for word in text.partition("Patterns to write next:\n")[2].split()]
+
+
+def check_settled(text, codes, secret):
+    assert "\nSettled" in text and [equations(code) for code in codes] == [equations(secret)], text
+    check_faults(text, codes)
+
+
+def check_settles_by_next(arguments, secret):
+    """Starts from an empty log, and writes each suggested pattern once, for up to 20 rounds."""
+    log = ""
+    for _ in range(20):
+        text, _, codes = run(f"{arguments} --next 200", log)
+        if "\nSettled" in text:
+            break
+        assert len(patterns_in(text)) == 200, text
+        log += log_from(secret, patterns_in(text))
+    check_settled(text, codes, secret)
