@@ -108,9 +108,36 @@ fn search_each_size(
   edit steps_left: Size,
 ) -> Assembly {
   proved require sieve.width == data_bits, every clue in sieve.clues { clue.width() <= data_bits }
+  claim every code in result.codes { survives(code, data_bits, check_bits, sieve.clues) }
+  claim result.codes.all_distinct(code => code)
+  claim if result.ending is :complete {
+    every code: Code {
+      if survives(code, data_bits, check_bits, sieve.clues) { result.codes.has(code) }
+    }
+  }
+
+  claim if result.ending is :more_codes {
+    result.codes.size == max_codes and any code: Code {
+      survives(code, data_bits, check_bits, sieve.clues) and not result.codes.has(code)
+    }
+  }
+
+  claim (result.ending is :out_of_steps)
+    == (finder.surviving_codes returned Assembly { ending: :out_of_steps, .. })
+  claim result.codes.size <= max_codes and steps_left <= old steps_left
+
+  prove every code: Code { code.shape().has_codes() } by { assembly.needs_a_possible_shape(code) }
 
   var codes = List<Code>()
-  for count in (check_bits else min_check_bits)..=(check_bits else max_check_bits) {
+  for count in (check_bits else min_check_bits)..(check_bits else max_check_bits) + 1 {
+    invariant every code: Code {
+      codes.has(code)
+        == (survives(code, data_bits, check_bits, sieve.clues) and code.equations.size < count)
+    }
+
+    invariant codes.all_distinct(code => code) and codes.size <= max_codes
+    invariant steps_left <= old steps_left
+
     shape = Shape { data_bits, check_bits: count }
     if not shape.has_codes() { continue }
     found = finder.surviving_codes(sieve, shape, max_codes - codes.size, edit steps_left)

@@ -47,3 +47,15 @@ proof fn needs_room(equations: [Word], bits: Word, least: Int) {
     needs_room(equations.without(0), bits & ~equations[0], least)
   }
 }
+
+// The same count, for all of a code's data bits, shows that a size without room can be skipped.
+pub proof fn needs_a_possible_shape(code: Code) {
+  claim code.shape().has_codes()
+
+  spec data_bits = code.shape().data_bits
+  code.is_valid()
+  needs_room(code.equations, low_bits(data_bits), 2)
+  prove low_bits(data_bits).count_ones() == data_bits by { cases data_bits }
+  prove every equation in code.equations { equation <= low_bits(data_bits) }
+  pigeonhole_in_range(code.equations, equation => Int(equation), 1, Int(low_bits(data_bits)) + 1)
+}
