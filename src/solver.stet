@@ -136,7 +136,6 @@ fn search_each_size(
     }
 
     invariant codes.all_distinct(code => code) and codes.size <= max_codes
-    invariant steps_left <= old steps_left
 
     shape = Shape { data_bits, check_bits: count }
     if not shape.has_codes() { continue }

@@ -55,7 +55,7 @@ pub proof fn needs_a_possible_shape(code: Code) {
   spec data_bits = code.shape().data_bits
   code.is_valid()
   needs_room(code.equations, low_bits(data_bits), 2)
-  prove low_bits(data_bits).count_ones() == data_bits by { cases data_bits }
+  prove low_bits(data_bits).count_ones() == data_bits
   prove every equation in code.equations { equation <= low_bits(data_bits) }
   pigeonhole_in_range(code.equations, equation => Int(equation), 1, Int(low_bits(data_bits)) + 1)
 }
