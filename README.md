@@ -45,7 +45,7 @@ A log has a line for each read, with the word written and the word read, in hex.
     Settled: only one code explains the wrong corrections, apart from relabeling its check bits.
     ...
 
-`--log` needs both sizes, and can't go with `--secret`, `--leak`, `--reads` or `--save`. A line is refused, by its number, if it's malformed, is wider than the chip, or turns two or more 0s into 1s.
+`--log` needs `--data-bits`, but `--check-bits` may be left out. It can't go with `--secret`, `--leak`, `--reads` or `--save`. A line is refused, by its number, if it's malformed, is wider than the chip, or turns two or more 0s into 1s.
 
 | The verdict | Exit code |
 |-|-|
@@ -54,16 +54,24 @@ A log has a line for each read, with the word written and the word read, in hex.
 | Not settled: more codes than are shown | 1 |
 | Not settled: the budget of steps ran out | 1 |
 | Not settled: the log says too little to search | 1 |
-| No code of this size | 4 |
+| No code of this size, or with 3 to 8 check bits | 4 |
 
 If it's not settled, `--next 200` lists 200 patterns to write. Add their reads to the log, and run it again. From an empty log, a chip of 64 data bits and 8 check bits at 50% leak takes about five such rounds. Every pattern with one or two 1s, written 30 times each, settles it too.
+
+**When the check bits aren't known.** Leave out `--check-bits`, and every number from 3 to 8 is tried. The log is settled when just one code among all of them explains it, and the report then begins like this:
+
+    Log: 8 data bits, 5 hidden check bits (found from the log).
+
+Any other report begins "Log: 8 data bits." Its codes may be of several sizes, those with the fewest check bits first, and `--steps` and `--codes` cover all the sizes together. Both ways above still settle a usual chip of 64 data bits and 7 or 8 check bits, in about five rounds of `--next 200`.
+
+A chip has a check bit to spare if its equations still make a code without one of them. That smaller code explains every wrong correction that the chip makes, so no log can settle it until you give `--check-bits`. This is common if a chip has more check bits than its data bits need, but rare at 64 data bits.
 
 **When a log says too little.** The sieve takes in the data bits from d0 up, and can only use a wrong correction once it has reached the highest 1 in either word. It gives up rather than hold more than 16,777,216 candidates, or make more than 1,000,000,000 trials of a wrong correction on a candidate. That keeps a run to some seconds and under 1 GB, besides what a very long log or a large `--codes` or `--steps` needs. Neither limit applies within 16 data bits, or while there are at most 8,192 candidates. Random patterns on a wide chip nearly all have a high bit set, so even a million of them can say too little. Use `--next` then.
 
 ## How it works
 A 1 is a charged cell, and a leak makes it 0. So if a 0 comes back as a 1, the decoder flipped it, and it did that to make the data agree with the check cells. Those can only have lost charge. So **each hidden equation that's odd on the word read is odd on the word written** (src/clue.stet).
 
-That tests one equation at a time, with two population counts. A sieve keeps every mask that passes, and takes in another data bit whenever it has thinned out (src/sieve.stet). Each next pattern is chosen to put some of the remaining masks at risk (src/planner.stet). When few are left, a search lists the sets of them that correct every single bad bit (src/assembly.stet), and testing goes on until there's just one (src/finder.stet). A log's wrong corrections go through the same sieve, the narrowest first, and are searched once (src/solver.stet).
+That tests one equation at a time, with two population counts. A sieve keeps every mask that passes, and takes in another data bit whenever it has thinned out (src/sieve.stet). Each next pattern is chosen to put some of the remaining masks at risk (src/planner.stet). When few are left, a search lists the sets of them that correct every single bad bit (src/assembly.stet), and testing goes on until there's just one (src/finder.stet). A log's wrong corrections go through the same sieve, the narrowest first, and are searched once for each size (src/solver.stet).
 
 ## What's proved
 These hold for every chip, seed and budget. A code has 3 to 8 different equations, none of them empty, with each data bit in at least two and no two bits in just the same ones. Any such set of equations is accepted as a code, and no other.
@@ -80,8 +88,9 @@ These hold for every chip, seed and budget. A code has 3 to 8 different equation
 The first six are about an invented chip. These hold for every log, once its lines have been turned into words:
 
 - A read is refused just if it's wider than the chip, or turns two or more 0s into 1s. Each other read is counted, and it's kept just if it's a wrong correction.
-- The proposed codes have the given size and are all different. Under each, some leak causes each of the log's wrong corrections.
-- "Only one", "exactly N" and "no code" are true of all codes of that size. "More codes than are shown" means that `--codes` are shown, and that there's another.
+- The proposed codes have the given data bits, and the given check bits if there are any, and are all different. Under each, some leak causes each of the log's wrong corrections.
+- "Only one", "exactly N" and "no code" are true of all codes of that size, or of all with 3 to 8 check bits if none are given. "More codes than are shown" means that `--codes` are shown, and that there's another.
+- If the check bits aren't given, a log that some chip could have made never gets "no code", and a code that's called the only one is that chip's.
 - Two logs with the same wrong corrections get the same verdict and codes, whatever the order and repetition of their lines.
 - The steps are said to have run out just when they stopped the search, and a log never says too little at 16 data bits or fewer.
 
@@ -90,10 +99,10 @@ The proofs stop at the values that `investigate` (src/main.stet), `solve` (src/s
 ## What's only tested
 - The options, the printed report and the exit code. test/replay.py checks the printed codes and the whole list of faults against a separate model of the chip, up to 64 data bits. On small chips, it also compares the verdict with trying every code.
 - Turning a log's lines into words, the numbers of bad lines, and that no log causes a crash.
-- The limits on a log's candidates and trials, the patterns of `--next`, and that the logs above settle. test/logs.py tries those at full size.
+- The limits on a log's candidates and trials, the patterns of `--next`, and that the logs above settle. test/logs.py and test/unknown_size.py try those at full size, and compare small logs with trying every code.
 - That `--save` writes every read in order, and that a settled run's log settles on the same code.
 - That usual chips settle within the default budget, and that a search that's stopped shows the codes that it should.
-- That the search counts its steps, and so stops at `--steps`.
+- That the search counts its steps, over all the sizes that it tries, and so stops at `--steps`.
 - The order of the codes and of the faults.
 - That cells leak as often as `--leak` says, and that an invented code has the size that was asked for.
 
