@@ -64,7 +64,7 @@ If it's not settled, `--next 200` lists 200 patterns to write. Add their reads t
 
 Any other report begins "Log: 8 data bits." Its codes may be of several sizes, those with the fewest check bits first, and `--steps` and `--codes` cover all the sizes together. Both ways above still settle a usual chip of 64 data bits and 7 or 8 check bits, in about five rounds of `--next 200`.
 
-A chip has a check bit to spare if its equations still make a code without one of them. That smaller code explains every wrong correction that the chip makes, so no log can settle it until you give `--check-bits`. This is common if a chip has more check bits than its data bits need, but rare at 64 data bits.
+A chip has a check bit to spare if its equations still make a code without one of them. That smaller code explains every wrong correction that the chip makes, so no log can settle it until you give `--check-bits`. This is common if a chip has more check bits than its data bits need. It's rare among invented chips of 64 data bits, but it's true of every code that also detects two bad bits (SEC-DED), such as the standard (72,64) ones.
 
 **When a log says too little.** The sieve takes in the data bits from d0 up, and can only use a wrong correction once it has reached the highest 1 in either word. It gives up rather than hold more than 16,777,216 candidates, or make more than 1,000,000,000 trials of a wrong correction on a candidate. That keeps a run to some seconds and under 1 GB, besides what a very long log or a large `--codes` or `--steps` needs. Neither limit applies within 16 data bits, or while there are at most 8,192 candidates. Random patterns on a wide chip nearly all have a high bit set, so even a million of them can say too little. Use `--next` then.
 
@@ -74,27 +74,34 @@ A 1 is a charged cell, and a leak makes it 0. So if a 0 comes back as a 1, the d
 That tests one equation at a time, with two population counts. A sieve keeps every mask that passes, and takes in another data bit whenever it has thinned out (src/sieve.stet). Each next pattern is chosen to put some of the remaining masks at risk (src/planner.stet). When few are left, a search lists the sets of them that correct every single bad bit (src/assembly.stet), and testing goes on until there's just one (src/finder.stet). A log's wrong corrections go through the same sieve, the narrowest first, and are searched once for each size (src/solver.stet).
 
 ## What's proved
-These hold for every chip, seed and budget. A code has 3 to 8 different equations, none of them empty, with each data bit in at least two and no two bits in just the same ones. Any such set of equations is accepted as a code, and no other.
+A *wrong correction* is a read in which a 0 came back as a 1. A code *explains* it if some leak of charged cells would cause it under that code. No other read rules a code out.
 
-- Under each proposed code, some leak of charged cells causes each wrong correction that the chip made. None of those goes unrecorded.
-- The chip's code is never ruled out. A code that's called the only one is the chip's, and "exactly N codes" includes the chip's.
-- "Only one code" and "exactly N codes" leave out no code of the chip's size that explains the wrong corrections. That covers the sieve, the search and its pruning.
-- The proposed codes have the chip's size and are all different, and codes with the same equations in any order are equal.
-- The verdict is "only one code" or "exactly N codes" just when the last search ran to its end. The steps are said to have run out just when they stopped a search.
-- The chip is read no more than `--reads` times, and the reads are only said to have run out if they did.
+**Codes and faults**
+- A code has 3 to 8 different equations, none of them empty. Each data bit is in at least two, and no two bits are in just the same ones. Any such set of equations is accepted as a code, and no other.
+- Codes with the same equations in any order are equal.
+- The decoder flips a data bit if that makes the data agree with the check cells, and otherwise leaves the data alone. A single leak never shows.
 - Each fault that's found for a failure causes it, none that causes it is missing, and none is there twice.
-- Only charged cells leak, and a single leak never shows. The decoder flips a data bit if that makes the data agree with the check cells, and otherwise leaves the data alone.
 
-The first six are about an invented chip. These hold for every log, once its lines have been turned into words:
+**An invented chip,** with any seed and budget
+- Only charged cells leak, and each wrong correction is recorded.
+- The proposed codes have the chip's size, are all different, and explain every wrong correction.
+- The chip's code is never ruled out. A code that's called the only one is the chip's, and "exactly N codes" includes the chip's.
+- The verdict is "only one code" or "exactly N codes" just when the last search ran to its end. Then no other code of the chip's size explains the wrong corrections.
+- The chip is read no more than `--reads` times, and the reads are only said to have run out if they did.
 
-- A read is refused just if it's wider than the chip, or turns two or more 0s into 1s. Each other read is counted, and it's kept just if it's a wrong correction.
-- The proposed codes have the given data bits, and the given check bits if there are any, and are all different. Under each, some leak causes each of the log's wrong corrections.
-- "Only one", "exactly N" and "no code" are true of all codes of that size, or of all with 3 to 8 check bits if none are given. "More codes than are shown" means that `--codes` are shown, and that there's another.
-- If the check bits aren't given, a log that some chip could have made never gets "no code", and a code that's called the only one is that chip's.
-- Two logs with the same wrong corrections get the same verdict and codes, whatever the order and repetition of their lines.
-- The steps are said to have run out just when they stopped the search, and a log never says too little at 16 data bits or fewer.
+**A log,** once its lines have been turned into words
+- A read is refused just if it's wider than the chip, or turns two or more 0s into 1s. Every other read is counted, and the wrong corrections are kept.
+- The proposed codes have the given size, are all different, and explain every wrong correction.
+- "Only one", "exactly N" and "no code" are true of all codes of the given size. Without `--check-bits`, they're true of all codes with 3 to 8 check bits.
+- "More codes than are shown" means that `--codes` are shown, and that there's another.
+- Without `--check-bits`, a true log of a chip with 3 to 8 check bits never gets "no code", and a code that's called the only one is that chip's.
+- The order and repetition of the lines never change the verdict or the codes.
+- A log never says too little at 16 data bits or fewer.
 
-The proofs stop at the values that `investigate` (src/main.stet), `solve` (src/solver.stet) and `raw_faults` (src/diagnosis.stet) return. They don't say that a run ends, that it doesn't panic, or that it finds any code.
+**What the proofs leave out**
+- A log is taken on trust. One false read, such as a last line that's cut short, can settle it on a wrong code. So can a wrong size, or a chip with more than 8 check bits.
+- It's proved that the steps are said to have run out just when a search gave up. It's only tested that a search doesn't give up while it has enough steps.
+- The proofs stop at the values that `investigate` (src/main.stet), `solve` (src/solver.stet) and `raw_faults` (src/diagnosis.stet) return. They don't say that a run ends, that it doesn't panic, or that it finds any code.
 
 ## What's only tested
 - The options, the printed report and the exit code. test/replay.py checks the printed codes and the whole list of faults against a separate model of the chip, up to 64 data bits. On small chips, it also compares the verdict with trying every code.
