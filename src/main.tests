@@ -702,3 +702,31 @@ test "a settled run's reads settle on the same code, within its steps and any li
     expect solution.verdict == :only_code and solution.codes == [secret]
   }
 }
+
+test "a settled code with a check bit to spare gets a warning" with scenarios {
+  log = "31 12\n33 34\n2e 23\n1c 38\n3d 3e\n2 10\n1 9\nc 6\n"
+  expected = """
+    Log: 6 data bits, 5 hidden check bits.
+    Tests: 8 reads showed 8 different wrong corrections.
+
+    Settled: only one code explains the wrong corrections, apart from relabeling its check bits.
+    Warning: a code with fewer check bits explains them too. Make sure that the chip has 5.
+
+    Code 1:
+      c0  0x0b  ..#.##
+      c1  0x1b  .##.##
+      c2  0x1f  .#####
+      c3  0x25  #..#.#
+      c4  0x36  ##.##.
+
+    Failure: wrote 0x0c, read 0x06, so d1 d3 came back wrong.
+      Under code 1, these cells leaked:
+        d3 c4
+
+    """
+
+  with_tool(() => {
+    expect run_command("--log - --data-bits 6 --check-bits 5", input: log)
+      == CommandResult { stdout: expected }
+  })
+}
