@@ -111,3 +111,13 @@ def every_code(data_bits, check_bits):
     labeled = itertools.permutations(usable_syndromes(check_bits), data_bits)
     codes = {equations(code): code for code in labeled}
     return {masks: code for masks, code in codes.items() if len(masks - {0}) == check_bits}
+
+
+def codes_of_every_size(data_bits):
+    """Tries each set of masks, the fewest first, and returns the syndromes of those that are codes."""
+    for check_bits in range(3, 9):
+        for masks in itertools.combinations(range(1, 1 << data_bits), check_bits):
+            code = [sum((mask >> position & 1) << check for check, mask in enumerate(masks))
+                    for position in range(data_bits)]
+            if len(set(code)) == data_bits and all(syndrome.bit_count() >= 2 for syndrome in code):
+                yield code

@@ -1,8 +1,6 @@
 #!/usr/bin/env python3
 """Tries logs without --check-bits, at full size and against every code, on the built program."""
-import itertools
-
-from model import can_cause, check_faults, equations, run
+from model import can_cause, check_faults, codes_of_every_size, equations, run
 from tester import (SPARSE, check_settled, check_settles_by_next, log_from, log_of, new_chip, probe,
                     rng)
 
@@ -26,17 +24,6 @@ secret = [syndrome | rng.getrandbits(1) << 7 for syndrome in new_chip(64, 7)]
 text, _, codes = run(f"{WIDEST} --codes 99", log_from(secret, SPARSE))
 assert text.startswith("Log: 64 data bits.\n") and "\nNot settled: exactly" in text, text[-2000:]
 assert len(equations(codes[0])) == 7 and equations(secret) in map(equations, codes)
-
-
-def codes_of_every_size(data_bits):
-    """Tries each set of masks, the fewest first, and returns the syndromes of those that are codes."""
-    for check_bits in range(3, 9):
-        for masks in itertools.combinations(range(1, 1 << data_bits), check_bits):
-            code = [sum((mask >> position & 1) << check for check, mask in enumerate(masks))
-                    for position in range(data_bits)]
-            if len(set(code)) == data_bits and all(syndrome.bit_count() >= 2 for syndrome in code):
-                yield code
-
 
 # The verdict and the codes agree with trying every code of every size, even if some reads are false.
 verdicts, found_sizes = set(), set()
