@@ -66,6 +66,12 @@ Any other report begins "Log: 8 data bits." Its codes may be of several sizes, t
 
 A chip has a check bit to spare if its equations still make a code without one of them. That smaller code explains every wrong correction that the chip makes, so no log can settle it until you give `--check-bits`. This is common if a chip has more check bits than its data bits need. It's rare among invented chips of 64 data bits, but it's true of every code that also detects two bad bits (SEC-DED), such as the standard (72,64) ones.
 
+**Lines under the verdict.** These come in this order, and change no verdict, code, pattern or exit code.
+
+    Warning: a code with fewer check bits explains them too. Make sure that the chip has 8.
+
+The log settled with `--check-bits`, on a code with a check bit to spare. If you gave too many, the code has made-up equations. A log can't tell which size is right, so check the chip's data sheet.
+
 **When a log says too little.** The sieve takes in the data bits from d0 up, and can only use a wrong correction once it has reached the highest 1 in either word. It gives up rather than hold more than 16,777,216 candidates, or make more than 1,000,000,000 trials of a wrong correction on a candidate. That keeps a run to some seconds and under 1 GB, besides what a very long log or a large `--codes` or `--steps` needs. Neither limit applies within 16 data bits, or while there are at most 8,192 candidates. Random patterns on a wide chip nearly all have a high bit set, so even a million of them can say too little. Use `--next` then.
 
 ## How it works

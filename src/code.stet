@@ -116,6 +116,16 @@ pub fn Code.shape(self) -> Shape {
   Shape { data_bits: @syndromes.size, check_bits: @equations.size }
 }
 
+// A check bit is spare if the other equations still make a code.
+pub fn Code.has_spare_check_bit(self) -> Bool {
+  for at in 0..@equations.size {
+    _ = Code(@equations[..at] + @equations[at + 1..]) catch _ { continue }
+    return true
+  }
+
+  false
+}
+
 // Returns the check cells that are charged when the data is written.
 pub fn Code.checks(self, data: Word) -> Checks { checks_of(@equations, data) }
 

@@ -56,3 +56,9 @@ test "a shape needs enough check bits, and not more than there are equations" {
   expect Shape { data_bits: 3, check_bits: 7 }.has_codes()
   expect not Shape { data_bits: 3, check_bits: 8 }.has_codes()
 }
+
+test "a check bit is spare if the others make a code" {
+  expect not Code(hamming).has_spare_check_bit()
+  expect Code(hamming + [each(0b0001, 0b1100, 0b1111)]).has_spare_check_bit()
+  expect not Code([0b0001, 0b0110, 0b1011, 0b1100]).has_spare_check_bit()
+}

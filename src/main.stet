@@ -80,7 +80,8 @@ fn run_on_log(file: Path?, given: Options) -> Outcome {
   heading = report.log_heading(data_bits, given.check_bits, solution)
   var sections: List<Text> = [heading + report.log_summary(book, solution)]
   if given.clues { sections.push(report.clue_list(book.clues, data_bits)) }
-  sections.push(report.log_verdict(solution, given.check_bits, given.steps))
+  verdict = report.log_verdict(solution, given.check_bits, given.steps)
+  sections.push(verdict + report.log_caveats(solution))
   for index, code in solution.codes {
     sections.push(report.equations(code, index + 1, is_secret: false))
   }

@@ -87,6 +87,23 @@ pub fn log_verdict(solution: Solution, check_bits: CheckBits?, max_steps: Size) 
   }
 }
 
+// The lines that go under a log's verdict, where it could mislead a tester.
+pub fn log_caveats(solution: Solution) -> Text {
+  var text = ""
+  if solution.verdict is :only_code {
+    code = solution.codes[0]
+
+    // Such a code only settles if --check-bits keeps the smaller one out of the search.
+    if code.has_spare_check_bit() {
+      text.add(
+        "Warning: a code with fewer check bits explains them too. Make sure that the chip has {code.shape().check_bits}.\n"
+      )
+    }
+  }
+
+  text
+}
+
 fn ran_out(budget: Str, codes: [Code]) -> Text {
   doubt = if codes.is_empty() {
     "No code was found yet."
