@@ -730,3 +730,32 @@ test "a settled code with a check bit to spare gets a warning" with scenarios {
       == CommandResult { stdout: expected }
   })
 }
+
+test "a settled code that can't give some of the reads gets a warning" with scenarios {
+  log = "# bank 0\n7 7\n\n7 6\n5 c\nf 0\n07 06\n"
+  expected = """
+    Log: 4 data bits, 3 hidden check bits.
+    Tests: 5 reads showed 1 wrong correction.
+
+    Wrong corrections:
+      wrote 0x5, read 0xc: d3 was flipped
+
+    Settled: only one code explains the wrong corrections, apart from relabeling its check bits.
+    Warning: this code can't give 2 of the reads. The first is on line 4: wrote 0x7, read 0x6.
+
+    Code 1:
+      c0  0xb  #.##
+      c1  0xd  ##.#
+      c2  0xe  ###.
+
+    Failure: wrote 0x5, read 0xc, so d0 d3 came back wrong.
+      Under code 1, these cells leaked:
+        d0 c2
+
+    """
+
+  with_tool(() => {
+    expect run_command("--log - --data-bits 4 --check-bits 3 --clues", input: log)
+      == CommandResult { stdout: expected }
+  })
+}
