@@ -1,9 +1,7 @@
 #!/usr/bin/env python3
 """Checks that each line under a log's verdict is there just when it should be."""
-from collections import Counter
-
-from model import can_cause, codes_of_every_size, equations, run
-from tester import log_from, log_of, new_chip, patterns_in, probe, rng
+from model import all_faults, can_cause, codes_of_every_size, encode, equations, run
+from tester import SPARSE, log_from, new_chip, patterns_in, probe, rng
 
 
 def under_verdict(text):
@@ -15,13 +13,29 @@ def spare_warning(check_bits):
             f"Make sure that the chip has {check_bits}.")
 
 
-def expected_lines(survivors, check_bits):
+def impossible_warning(count, line_number, written, read):
+    return (f"Warning: this code can't give {count:,} of the reads. "
+            f"The first is on line {line_number}: wrote 0x{written:x}, read 0x{read:x}.")
+
+
+def expected_lines(survivors, check_bits, reads):
     """The survivors are the codes of every size that explain the log, the fewest check bits first."""
     asked = [code for code in survivors if check_bits in (None, size_of(code))]
     lines = {}
     if len(asked) == 1 and size_of(survivors[0]) < size_of(asked[0]):
         lines["spare"] = spare_warning(check_bits)
+    if len(asked) == 1:
+        impossible = [(number, *read) for number, read in enumerate(reads, 1)
+                      if read and not all_faults(asked[0], *read)]
+        if impossible:
+            lines["impossible"] = impossible_warning(len(impossible), *impossible[0])
     return lines
+
+
+def line_of(read):
+    """A line with no read is blank, or a comment."""
+    content = f"{read[0]:x} {read[1]:x}" if read else rng.choice(["", "# 7 6"])
+    return content + rng.choice(["\n", "\r\n"])
 
 
 def size_of(code):
@@ -29,7 +43,7 @@ def size_of(code):
 
 
 # Small logs, some with false reads, are compared with trying every code of every size.
-seen = Counter()
+seen = set()
 for data_bits in [2, 3, 4]:
     every = list(codes_of_every_size(data_bits))
     sizes = sorted({size_of(code) for code in every})
@@ -41,19 +55,19 @@ for data_bits in [2, 3, 4]:
             for written in rng.choices(range(1 << data_bits), k=10):
                 is_false = rng.random() < 0.02
                 read = written ^ 1 << rng.randrange(data_bits) if is_false else probe(secret, written)
-                reads.append((written, read))
+                reads += [None] * (rng.random() < 0.1) + [(written, read)] * rng.choice([1, 1, 2])
                 if read & ~written:
                     survivors = [code for code in survivors if can_cause(code, written, read)]
 
-            log = log_of(reads)
+            log = "".join(map(line_of, reads))
             for check_bits in [None, *sizes]:
                 given = f"--check-bits {check_bits}" if check_bits else ""
                 limit = rng.choice([1, 3, 50])
                 text, _, _ = run(f"--log - --data-bits {data_bits} {given} --codes {limit}", log)
-                expected = expected_lines(survivors, check_bits)
+                expected = expected_lines(survivors, check_bits, reads)
                 assert under_verdict(text) == list(expected.values()), (log, text, expected)
                 seen.update(list(expected) or ["settled" if "\nSettled" in text else "other"])
-assert set(seen) == {"spare", "settled", "other"}, seen
+assert set(seen) == {"spare", "impossible", "settled", "other"}, seen
 
 # At full size, a guess that's one too high never settles without a warning.
 warned = 0
@@ -69,3 +83,15 @@ for _ in range(6):
         assert under_verdict(text) == [spare_warning(8)], text
         warned += 1
 assert warned
+
+# Ten million reads, on standard input. If a word charges no check cell, a lone leak is always put
+# right, so no read can differ from it in just one bit.
+chip = new_chip(64, 8)
+settling = log_from(chip, SPARSE)
+uncharged = next(word for word in range(1, 1 << 9) if not encode(chip, word))
+lost = uncharged & uncharged - 1
+filler = log_from(chip, (rng.getrandbits(64) for _ in range(99_000))) + f"{uncharged:x} {lost:x}\n" * 1000
+text, _, _ = run("--log - --data-bits 64", settling + filler * 100)
+assert under_verdict(text) == [
+    f"Warning: this code can't give 100,000 of the reads. The first is on line {len(SPARSE) + 99_001}: "
+    f"wrote 0x{uncharged:016x}, read 0x{lost:016x}."], under_verdict(text)
