@@ -46,7 +46,7 @@
 - If `--save` can't write its file, the report is still printed, and the exit code is 3.
 
 ### Logs
-- Only wrong corrections rule codes out. Any other read is just counted, even one that no code could give.
+- Only wrong corrections rule codes out. Any other read is counted, and only held against the code that a log settles on, for its warning.
 - A given size that has no code at all, such as 64 data bits and 3 check bits, is a wrong option, with exit code 2.
 - If `--check-bits` is left out, the sizes are searched from the fewest check bits up, and share `--steps` and `--codes`. A size that has no code at all takes no steps.
 - `--leak` and `--reads` are refused with `--log` even at their default values.

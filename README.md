@@ -72,6 +72,10 @@ A chip has a check bit to spare if its equations still make a code without one o
 
 The log settled with `--check-bits`, on a code with a check bit to spare. If you gave too many, the code has made-up equations. A log can't tell which size is right, so check the chip's data sheet.
 
+    Warning: this code can't give 2 of the reads. The first is on line 4: wrote 0x7, read 0x6.
+
+The log settled, but no leak under its code could cause those reads. Repeats count. Only wrong corrections rule codes out, so either the log has false reads, or the chip isn't what the program assumes. It may have more than 8 check bits.
+
 **When a log says too little.** The sieve takes in the data bits from d0 up, and can only use a wrong correction once it has reached the highest 1 in either word. It gives up rather than hold more than 16,777,216 candidates, or make more than 1,000,000,000 trials of a wrong correction on a candidate. That keeps a run to some seconds and under 1 GB, besides what a very long log or a large `--codes` or `--steps` needs. Neither limit applies within 16 data bits, or while there are at most 8,192 candidates. Random patterns on a wide chip nearly all have a high bit set, so even a million of them can say too little. Use `--next` then.
 
 ## How it works

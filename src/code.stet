@@ -162,6 +162,23 @@ pub spec fn Code.can_give(self, written: Word, read: Word) -> Bool {
   }
 }
 
+// Says whether some leak gives this read, in which no 0 came back as a 1.
+pub fn Code.can_lose(self, written: Word, read: Word) -> Bool {
+  require read & ~written == 0
+
+  // If the decoder can put a bit right to give the read, it can also leave the read alone. So the
+  // data cells may as well hold it, and the check cells have to keep the decoder from blaming one.
+  charged = @checks(written)
+  agreeing = @checks(read)
+  var stored = charged
+  while @syndromes.has(stored ^ agreeing) {
+    if stored == 0 { return false }
+    stored = (stored - 1) & charged  // This is the next subset down.
+  }
+
+  true
+}
+
 pub proof fn Code.hides_a_single_leak(self, written: Word, fault: Fault) {
   require written.bit_width() <= @shape().data_bits, fault.cell_count() <= 1
   claim @read_back(written, fault) == written

@@ -1,4 +1,5 @@
-import ./helpers { all_labeled_codes }
+import random
+import ./helpers { all_faults, all_labeled_codes, some_code }
 
 const hamming: List<Word> = [0b1011, 0b1101, 0b1110]
 
@@ -61,4 +62,14 @@ test "a check bit is spare if the others make a code" {
   expect not Code(hamming).has_spare_check_bit()
   expect Code(hamming + [each(0b0001, 0b1100, 0b1111)]).has_spare_check_bit()
   expect not Code([0b0001, 0b0110, 0b1011, 0b1100]).has_spare_check_bit()
+}
+
+test "a code can lose the same 1s as trying every leak shows" (seed: u32) {
+  var rng = random.new(seed)
+  code = some_code(edit rng, max_data_bits: 7, max_check_bits: 5)
+  written = rng.next() & word.low_bits(code.shape().data_bits)
+  possible = Set.of(all_faults(code, written).map(fault => code.read_back(written, fault)))
+  for read in 0..=written {
+    if read | written == written { expect code.can_lose(written, read) == possible.has(read) }
+  }
 }

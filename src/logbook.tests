@@ -1,6 +1,6 @@
 fn book_of(lines: [Str], data_bits: code.DataBits = 8) -> Logbook {
   var book = Logbook(data_bits)
-  for line in lines { book.add_line(line) }
+  for index, line in lines { book.add_line(line, index + 1) }
   book
 }
 
@@ -16,7 +16,7 @@ test "a blank line or a comment is no read" {
 
 test "a comment may hold any bytes" (comment: List<u8>) {
   var book = book_of([])
-  book.add_line(concat(["5 c #", comment]))
+  book.add_line(concat(["5 c #", comment]), 1)
   expect book == book_of(["5 c"])
 }
 
@@ -24,6 +24,13 @@ test "every read is counted, and each wrong correction is kept once, in its firs
   book = book_of(["5 c", "ff ff", "1 2", "7 1", "05 0C"])
   expect book.reads == 5
   expect book.clues.keys() == [Clue { written: 0x5, read: 0xc }, Clue { written: 0x1, read: 0x2 }]
+}
+
+test "each loss is kept with its line, even if it's a repeat" {
+  expect book_of(["5 c", "", "7 1", "ff ff", "07 01"]).losses == [
+    Loss { written: 0x7, read: 0x1, line_number: 3 },
+    Loss { written: 0x7, read: 0x1, line_number: 5 },
+  ]
 }
 
 test "a malformed line is refused" {
@@ -45,5 +52,5 @@ test "no read turns two 0s into 1s" {
 
 test "any line is either taken or refused, and a refusal changes nothing" (line: List<u8>) {
   var book = book_of([])
-  book.add_line(line) catch _ { expect book == book_of([]) }
+  book.add_line(line, 1) catch _ { expect book == book_of([]) }
 }

@@ -81,7 +81,7 @@ fn run_on_log(file: Path?, given: Options) -> Outcome {
   var sections: List<Text> = [heading + report.log_summary(book, solution)]
   if given.clues { sections.push(report.clue_list(book.clues, data_bits)) }
   verdict = report.log_verdict(solution, given.check_bits, given.steps)
-  sections.push(verdict + report.log_caveats(solution))
+  sections.push(verdict + report.log_caveats(book, solution))
   for index, code in solution.codes {
     sections.push(report.equations(code, index + 1, is_secret: false))
   }
@@ -107,7 +107,7 @@ fn read_log(file: Path?, data_bits: DataBits) -> Logbook {
   var book = Logbook(data_bits), line_number = 0
   io.reader_or_stdin(file).each_line(line => {
     line_number += 1
-    book.add_line(line)
+    book.add_line(line, line_number)
   }) catch e {
     match e {
       BadLine(problem) => fail BadLog { message: "line {line_number}: {problem.message}" }

@@ -691,7 +691,8 @@ test "a settled run's reads settle on the same code, within its steps and any li
   budget = finder.Budget { reads: rng.below(600), steps: 20_000, codes: 1 + rng.below(3) }
   finding = finder.find_code(shape, budget, edit rng, written => {
     read = memory.probe(written)
-    book.add_line(report.log_line(written, read, shape.data_bits)) catch _ { panic("refused") }
+    line = report.log_line(written, read, shape.data_bits)
+    book.add_line(line, book.reads + 1) catch _ { panic("refused") }
     read
   })
 

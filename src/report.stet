@@ -88,7 +88,7 @@ pub fn log_verdict(solution: Solution, check_bits: CheckBits?, max_steps: Size) 
 }
 
 // The lines that go under a log's verdict, where it could mislead a tester.
-pub fn log_caveats(solution: Solution) -> Text {
+pub fn log_caveats(book: Logbook, solution: Solution) -> Text {
   var text = ""
   if solution.verdict is :only_code {
     code = solution.codes[0]
@@ -97,6 +97,14 @@ pub fn log_caveats(solution: Solution) -> Text {
     if code.has_spare_check_bit() {
       text.add(
         "Warning: a code with fewer check bits explains them too. Make sure that the chip has {code.shape().check_bits}.\n"
+      )
+    }
+
+    impossible = book.impossible_losses(code)
+    if impossible.first() is some(first) {
+      words = exchange(first.written, first.read, book.data_bits)
+      text.add(
+        "Warning: this code can't give {impossible.size.with_commas()} of the reads. The first is on line {first.line_number}: {words}.\n"
       )
     }
   }

@@ -15,7 +15,7 @@ type Nibble = Int where 0 <= it < 16
 
 fn book_of(data_bits: code.DataBits, reads: [(Word, Word)]) -> Logbook {
   var book = Logbook(data_bits)
-  for (written, read) in reads { book.add_read(written, read) }
+  for index, (written, read) in reads { book.add_read(written, read, index + 1) }
   book
 }
 
