@@ -875,3 +875,40 @@ test "a log that no code explains may be cut short too" with scenarios {
       == CommandResult { exit_code: 4, stdout: expected }
   })
 }
+
+type Piece = a_read | blank | comment | cr | lf | crlf | byte_order_mark
+
+table text_of(piece: Piece) -> Str {
+  :a_read          => "5 c"
+  :blank           => " "
+  :comment         => "#"
+  :cr              => "\r"
+  :lf              => "\n"
+  :crlf            => "\r\n"
+  :byte_order_mark => "\u{feff}"
+}
+
+test "wherever a log is cut, its report gains just the warning" (pieces: List<Piece>)
+    with scenarios {
+  whole = pieces.map(piece => text_of(piece)).join("")
+  command = "--log - --data-bits 4 --check-bits 3 --codes 1 --next 2"
+  with_tool(() => {
+    for size in 0..=min(whole.size, 16) {
+      log = whole.first_bytes(size)
+      outcome = run_command(command, input: log)
+      if log.is_empty() or log.ends_with("\n") {
+        expect not outcome.stdout.contains("Warning")
+        continue
+      }
+
+      // A comment ends the line without changing it, as a bare LF would after a CR.
+      ended = run_command(command, input: "{log}#\n")
+      warning =
+        "Warning: line {log.count("\n") + 1} has no line ending, so the log may be cut short."
+      var lines = ended.stdout.lines().map(line => "{line}")
+      if ended.exit_code != 2 { lines.insert(4, warning) }
+      expect outcome.stdout.lines().map(line => "{line}") == lines
+      expect outcome.exit_code == ended.exit_code and outcome.stderr == ended.stderr
+    }
+  })
+}

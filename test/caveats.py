@@ -18,7 +18,7 @@ def impossible_warning(count, line_number, written, read):
             f"The first is on line {line_number}: wrote 0x{written:x}, read 0x{read:x}.")
 
 
-def expected_lines(survivors, check_bits, reads):
+def expected_lines(survivors, check_bits, reads, log):
     """The survivors are the codes of every size that explain the log, the fewest check bits first."""
     asked = [code for code in survivors if check_bits in (None, size_of(code))]
     lines = {}
@@ -29,6 +29,8 @@ def expected_lines(survivors, check_bits, reads):
                       if read and not all_faults(asked[0], *read)]
         if impossible:
             lines["impossible"] = impossible_warning(len(impossible), *impossible[0])
+    if not log.endswith("\n"):
+        lines["cut"] = f"Warning: line {len(reads)} has no line ending, so the log may be cut short."
     return lines
 
 
@@ -60,14 +62,16 @@ for data_bits in [2, 3, 4]:
                     survivors = [code for code in survivors if can_cause(code, written, read)]
 
             log = "".join(map(line_of, reads))
+            if rng.random() < 0.3:
+                log = log.rstrip()
             for check_bits in [None, *sizes]:
                 given = f"--check-bits {check_bits}" if check_bits else ""
                 limit = rng.choice([1, 3, 50])
                 text, _, _ = run(f"--log - --data-bits {data_bits} {given} --codes {limit}", log)
-                expected = expected_lines(survivors, check_bits, reads)
+                expected = expected_lines(survivors, check_bits, reads, log)
                 assert under_verdict(text) == list(expected.values()), (log, text, expected)
                 seen.update(list(expected) or ["settled" if "\nSettled" in text else "other"])
-assert set(seen) == {"spare", "impossible", "settled", "other"}, seen
+assert set(seen) == {"spare", "impossible", "cut", "settled", "other"}, seen
 
 # At full size, a guess that's one too high never settles without a warning.
 warned = 0
