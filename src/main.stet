@@ -18,6 +18,7 @@ import ./solver
 import ./word { Word }
 
 const program = "codefinder"
+const byte_order_mark = "\u{feff}"
 
 // Each use of the seed has its own stream, so the tests that are chosen know nothing of the code.
 type Stream = code | leaks | tests
@@ -73,7 +74,7 @@ fn save_log(file: Path, history: [(Word, Word)], data_bits: DataBits) {
 fn run_on_log(file: Path?, given: Options) -> Outcome {
   data_bits = given.shape().data_bits  // This refuses a size that has no code.
   given_failure = given.given_failure(data_bits)
-  book = read_log(file, data_bits)
+  (book, unended_line) = read_log(file, data_bits)
 
   solution = solver.solve(book, given.check_bits, given.codes, given.steps, solver.usual_limits)
 
@@ -81,7 +82,7 @@ fn run_on_log(file: Path?, given: Options) -> Outcome {
   var sections: List<Text> = [heading + report.log_summary(book, solution)]
   if given.clues { sections.push(report.clue_list(book.clues, data_bits)) }
   verdict = report.log_verdict(solution, given.check_bits, given.steps)
-  sections.push(verdict + report.log_caveats(book, solution))
+  sections.push(verdict + report.log_caveats(book, unended_line, solution))
   for index, code in solution.codes {
     sections.push(report.equations(code, index + 1, is_secret: false))
   }
@@ -102,10 +103,10 @@ fn run_on_log(file: Path?, given: Options) -> Outcome {
   Outcome { text: sections.join("\n"), exit_code: solution.verdict.exit_code }
 }
 
-// Reads standard input if there's no file.
-fn read_log(file: Path?, data_bits: DataBits) -> Logbook {
+// Reads standard input if there's no file. Also returns the number of a last line that has no LF.
+fn read_log(file: Path?, data_bits: DataBits) -> (Logbook, Size?) {
   var book = Logbook(data_bits), line_number = 0
-  io.reader_or_stdin(file).each_line(line => {
+  ends_in_lf = for_each_line(file, line => {
     line_number += 1
     book.add_line(line, line_number)
   }) catch e {
@@ -115,7 +116,32 @@ fn read_log(file: Path?, data_bits: DataBits) -> Logbook {
     }
   }
 
-  book
+  (book, if ends_in_lf { none } else { line_number })
+}
+
+// This is io's `each_line`, except that it returns false if the last line has no LF.
+fn for_each_line<E>(file: Path?, handle: fn([u8]) fails E) -> Bool {
+  var input = io.reader_or_stdin(file)
+  if input.fill(1) == 0 { return true }
+  _ = input.fill(byte_order_mark.size)
+  if input.buffered().starts_with(byte_order_mark) { input.skip(byte_order_mark.size) }
+
+  var searched = 0  // A long line isn't searched again each time that more of it comes.
+  loop {
+    if input.buffered()[searched..].find('\n') is some(offset) {
+      line = input.buffered()[..searched + offset]
+      handle(line.strip_suffix("\r") else line)
+      input.skip(searched + offset + 1)
+      if input.fill(1) == 0 { return true }
+      searched = 0
+    } else {
+      searched = input.buffered().size
+      if input.fill(searched + 1) == searched {
+        handle(input.buffered())
+        return false
+      }
+    }
+  }
 }
 
 // Sets the finder to work on a chip with this secret. With --save, each word that's written goes in

@@ -1,4 +1,5 @@
 // These tests run the real main on a simulated machine.
+import system
 import server/scenarios { CommandResult, read_file, run_command, start_command, write_file }
 import ./code { Shape }
 import ./helpers { some_code }
@@ -911,4 +912,19 @@ test "wherever a log is cut, its report gains just the warning" (pieces: List<Pi
       expect outcome.exit_code == ended.exit_code and outcome.stderr == ended.stderr
     }
   })
+}
+
+test "a log has the same lines as io finds, even across its chunks" (
+  pieces: List<Piece>,
+  repeats: u8,
+) with Fs, Disk, FileInfo, FileControl = system.FakeDisk.new() {
+  log = pieces.map(piece => text_of(piece)).join("").repeat(1 + Int(repeats))
+  io.save("chip.log", log)
+  var lines = List<List<u8>>(), expected = List<List<u8>>()
+  ends_in_lf = for_each_line("chip.log", line => lines.push(line))
+  io.reader("chip.log").each_line(line => expected.push(line))
+
+  // A byte-order mark alone is no line to io, but it's one without an ending here.
+  if log == byte_order_mark { expected = [[]] }
+  expect lines == expected and ends_in_lf == (log.is_empty() or log.ends_with("\n"))
 }

@@ -88,7 +88,7 @@ pub fn log_verdict(solution: Solution, check_bits: CheckBits?, max_steps: Size) 
 }
 
 // The lines that go under a log's verdict, where it could mislead a tester.
-pub fn log_caveats(book: Logbook, solution: Solution) -> Text {
+pub fn log_caveats(book: Logbook, unended_line: Size?, solution: Solution) -> Text {
   var text = ""
   if solution.verdict is :only_code {
     code = solution.codes[0]
@@ -107,6 +107,10 @@ pub fn log_caveats(book: Logbook, solution: Solution) -> Text {
         "Warning: this code can't give {impossible.size.with_commas()} of the reads. The first is on line {first.line_number}: {words}.\n"
       )
     }
+  }
+
+  if unended_line is some(number) {
+    text.add("Warning: line {number} has no line ending, so the log may be cut short.\n")
   }
 
   text
