@@ -928,3 +928,67 @@ test "a log has the same lines as io finds, even across its chunks" (
   if log == byte_order_mark { expected = [[]] }
   expect lines == expected and ends_in_lf == (log.is_empty() or log.ends_with("\n"))
 }
+
+test "a code that isn't shown may have the equations of every other" with scenarios {
+  log = "c7 95\ne7 b\n8f 1c\n9c c8\na1 90\n2d 41\nf2 c4\n25 80\n49 43\n27 d\n15 31\n22 21\n"
+  expected = """
+    Log: 8 data bits.
+    Tests: 12 reads showed 12 different wrong corrections.
+
+    Not settled: more codes than are shown explain the wrong corrections.
+    Every code is part of one with 5 check bits. If the chip has 5, more reads won't help: give --check-bits 5.
+
+    Code 1:
+      c0  0x5b  .#.##.##
+      c1  0x6d  .##.##.#
+      c2  0x8e  #...###.
+      c3  0xb7  #.##.###
+
+    Failure: wrote 0x22, read 0x21, so d0 d1 came back wrong.
+      Under code 1, these cells leaked:
+        d1 c1 c2
+
+    """
+
+  with_tool(() => {
+    expect run_command("--log - --data-bits 8 --codes 1", input: log)
+      == CommandResult { exit_code: 1, stdout: expected }
+  })
+}
+
+test "the advice to give --check-bits comes after a warning" with scenarios {
+  log = "31 12\n33 34\n2e 23\n1c 38\n3d 3e\n2 10\n1 9\nc 6\n# end"
+  expected = """
+    Log: 6 data bits.
+    Tests: 8 reads showed 8 different wrong corrections.
+
+    Not settled: exactly 2 codes explain the wrong corrections.
+    Warning: line 9 has no line ending, so the log may be cut short.
+    Every code is part of one with 5 check bits. If the chip has 5, more reads won't help: give --check-bits 5.
+
+    Code 1:
+      c0  0x0b  ..#.##
+      c1  0x1f  .#####
+      c2  0x25  #..#.#
+      c3  0x36  ##.##.
+
+    Code 2:
+      c0  0x0b  ..#.##
+      c1  0x1b  .##.##
+      c2  0x1f  .#####
+      c3  0x25  #..#.#
+      c4  0x36  ##.##.
+
+    Failure: wrote 0x0c, read 0x06, so d1 d3 came back wrong.
+      Under code 1, these cells leaked:
+        d3 c3
+      Under code 2, these cells leaked:
+        d3 c4
+
+    """
+
+  with_tool(() => {
+    expect run_command("--log - --data-bits 6", input: log)
+      == CommandResult { exit_code: 1, stdout: expected }
+  })
+}
