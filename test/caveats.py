@@ -1,7 +1,7 @@
 #!/usr/bin/env python3
 """Checks that each line under a log's verdict is there just when it should be."""
 from model import all_faults, can_cause, codes_of_every_size, encode, equations, run
-from tester import SPARSE, log_from, new_chip, patterns_in, probe, rng
+from tester import SPARSE, check_settled, log_from, new_chip, patterns_in, probe, rng
 
 
 def under_verdict(text):
@@ -18,6 +18,11 @@ def impossible_warning(count, line_number, written, read):
             f"The first is on line {line_number}: wrote 0x{written:x}, read 0x{read:x}.")
 
 
+def advice(check_bits):
+    return (f"Every code is part of one with {check_bits} check bits. If the chip has {check_bits}, "
+            f"more reads won't help: give --check-bits {check_bits}.")
+
+
 def expected_lines(survivors, check_bits, reads, log):
     """The survivors are the codes of every size that explain the log, the fewest check bits first."""
     asked = [code for code in survivors if check_bits in (None, size_of(code))]
@@ -31,6 +36,10 @@ def expected_lines(survivors, check_bits, reads, log):
             lines["impossible"] = impossible_warning(len(impossible), *impossible[0])
     if not log.endswith("\n"):
         lines["cut"] = f"Warning: line {len(reads)} has no line ending, so the log may be cut short."
+    if check_bits is None and len(asked) >= 2:
+        largest = asked[-1]
+        if all(equations(code) <= equations(largest) for code in asked):
+            lines["advice"] = advice(size_of(largest))
     return lines
 
 
@@ -71,7 +80,7 @@ for data_bits in [2, 3, 4]:
                 expected = expected_lines(survivors, check_bits, reads, log)
                 assert under_verdict(text) == list(expected.values()), (log, text, expected)
                 seen.update(list(expected) or ["settled" if "\nSettled" in text else "other"])
-assert set(seen) == {"spare", "impossible", "cut", "settled", "other"}, seen
+assert set(seen) == {"spare", "impossible", "cut", "advice", "settled", "other"}, seen
 
 # At full size, a guess that's one too high never settles without a warning.
 warned = 0
@@ -87,6 +96,27 @@ for _ in range(6):
         assert under_verdict(text) == [spare_warning(8)], text
         warned += 1
 assert warned
+
+# Following the patterns leads a SEC-DED chip to the advice, and following that settles it. Such a
+# chip has each data bit in an odd number of equations.
+odd = [syndrome for syndrome in range(256) if syndrome.bit_count() in (3, 5)]
+hsiao = sorted(odd, key=int.bit_count)[:64]
+for chip in [hsiao, rng.sample(odd, 64)]:
+    log = ""
+    for _ in range(20):
+        text, _, _ = run("--log - --data-bits 64 --next 200", log)
+        assert len(patterns_in(text)) == 200, text
+        if under_verdict(text):
+            break
+        log += log_from(chip, patterns_in(text))
+    assert under_verdict(text) == [advice(8)], text
+    text, _, codes = run("--log - --data-bits 64 --check-bits 8", log)
+    check_settled(text, codes, chip)
+    assert under_verdict(text) == [spare_warning(8)], text
+
+    # A search that the steps stop gets no advice.
+    text, _, _ = run("--log - --data-bits 64 --steps 20", log)
+    assert "steps ran out" in text and not under_verdict(text), text
 
 # Ten million reads, on standard input. If a word charges no check cell, a lone leak is always put
 # right, so no read can differ from it in just one bit.
