@@ -26,7 +26,7 @@
 
 ### Every report
 - The same options, and the same log if there is one, always give the same report.
-- It's no clue that a bit never flipped. So some codes can't be told from a rival by any number of reads, such as the extended Hamming code `--secret 7,b,d,e`, and the report doesn't say so.
+- It's no clue that a bit never flipped. So some codes can't be told from a rival by any number of reads, such as the extended Hamming code `--secret 7,b,d,e`. A simulated run's report doesn't say so.
 - A wrong correction that's seen again, with the same words written and read, counts once, and keeps its first place. The failure that's explained is the last in that order.
 - A `--failure` is only explained. A code that can't cause it is still shown, and the exit code doesn't change.
 - A failure's faults are all listed, those with the fewest cells first.

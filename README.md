@@ -80,6 +80,10 @@ The log settled, but no leak under its code could cause those reads. Repeats cou
 
 The log isn't empty, and doesn't end in LF. This can come under any verdict. That line is still read, and if it lost the end of a word, it can settle the log on a wrong code. A log that's cut just after an LF gets no warning.
 
+    Every code is part of one with 8 check bits. If the chip has 8, more reads won't help: give --check-bits 8.
+
+`--check-bits` was left out, and the verdict is "exactly N codes" or "more codes than are shown". One of those codes, shown or not, has all the equations of every other. This is where `--next` leads a SEC-DED chip. Patterns are still offered, since the chip may have fewer check bits. If you follow the advice, the log settles on that code, with the first warning above.
+
 **When a log says too little.** The sieve takes in the data bits from d0 up, and can only use a wrong correction once it has reached the highest 1 in either word. It gives up rather than hold more than 16,777,216 candidates, or make more than 1,000,000,000 trials of a wrong correction on a candidate. That keeps a run to some seconds and under 1 GB, besides what a very long log or a large `--codes` or `--steps` needs. Neither limit applies within 16 data bits, or while there are at most 8,192 candidates. Random patterns on a wide chip nearly all have a high bit set, so even a million of them can say too little. Use `--next` then.
 
 ## How it works

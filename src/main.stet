@@ -82,7 +82,7 @@ fn run_on_log(file: Path?, given: Options) -> Outcome {
   var sections: List<Text> = [heading + report.log_summary(book, solution)]
   if given.clues { sections.push(report.clue_list(book.clues, data_bits)) }
   verdict = report.log_verdict(solution, given.check_bits, given.steps)
-  sections.push(verdict + report.log_caveats(book, unended_line, solution))
+  sections.push(verdict + report.log_caveats(book, unended_line, solution, given.check_bits))
   for index, code in solution.codes {
     sections.push(report.equations(code, index + 1, is_secret: false))
   }

@@ -88,7 +88,12 @@ pub fn log_verdict(solution: Solution, check_bits: CheckBits?, max_steps: Size) 
 }
 
 // The lines that go under a log's verdict, where it could mislead a tester.
-pub fn log_caveats(book: Logbook, unended_line: Size?, solution: Solution) -> Text {
+pub fn log_caveats(
+  book: Logbook,
+  unended_line: Size?,
+  solution: Solution,
+  check_bits: CheckBits?,
+) -> Text {
   var text = ""
   if solution.verdict is :only_code {
     code = solution.codes[0]
@@ -111,6 +116,14 @@ pub fn log_caveats(book: Logbook, unended_line: Size?, solution: Solution) -> Te
 
   if unended_line is some(number) {
     text.add("Warning: line {number} has no line ending, so the log may be cut short.\n")
+  }
+
+  has_rivals = check_bits is none and solution.verdict is :tied | :more_codes
+  if has_rivals and solver.enclosing_code(solution.sieve) is some(code) {
+    count = code.shape().check_bits
+    text.add(
+      "Every code is part of one with {count} check bits. If the chip has {count}, more reads won't help: give --check-bits {count}.\n"
+    )
   }
 
   text

@@ -99,6 +99,14 @@ pub fn solve(
   Solution { verdict, codes: found.codes, sieve, steps: max_steps - steps_left }
 }
 
+// Returns the code that has all the equations of every other, if the sieve leaves several.
+//
+// Any candidate can join a code that has room for it. So if there's such a code, it has them all.
+pub fn enclosing_code(sieve: Sieve) -> Code? {
+  // The first candidate is the empty mask.
+  Code(sieve.candidates[1..]) catch _ { none }
+}
+
 // The sizes share the steps and the room for codes, and those with the fewest check bits go first.
 fn search_each_size(
   sieve: Sieve,
