@@ -121,3 +121,17 @@ def codes_of_every_size(data_bits):
                     for position in range(data_bits)]
             if len(set(code)) == data_bits and all(syndrome.bit_count() >= 2 for syndrome in code):
                 yield code
+
+
+def under_verdict(text):
+    return text.split("\n\n")[2].splitlines()[1:]
+
+
+def spare_warning(check_bits):
+    return ("Warning: a code with fewer check bits explains them too. "
+            f"Make sure that the chip has {check_bits}.")
+
+
+def advice(check_bits):
+    return (f"Every code is part of one with {check_bits} check bits. If the chip has {check_bits}, "
+            f"more reads won't help: give --check-bits {check_bits}.")
