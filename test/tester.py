@@ -36,7 +36,10 @@ def check_settled(text, codes, secret):
 
 
 def check_settles_by_next(arguments, secret):
-    """Starts from an empty log, and writes each suggested pattern once, for up to 20 rounds."""
+    """Starts from an empty log, and writes each suggested pattern once, for up to 20 rounds.
+
+    Returns the log that settled.
+    """
     log = ""
     for _ in range(20):
         text, _, codes = run(f"{arguments} --next 200", log)
@@ -45,3 +48,4 @@ def check_settles_by_next(arguments, secret):
         assert len(patterns_in(text)) == 200, text
         log += log_from(secret, patterns_in(text))
     check_settled(text, codes, secret)
+    return log

@@ -1,0 +1,27 @@
+#!/usr/bin/env python3
+"""Adds many true reads of a few patterns to settled logs, which have to stay settled."""
+import time
+
+from model import run, under_verdict
+from tester import check_settled, check_settles_by_next, log_from, new_chip
+
+
+def check_stays_settled(arguments, log, chip):
+    start = time.monotonic()
+    text, _, codes = run(arguments, log)
+    assert time.monotonic() - start < 10
+    assert "\nSettled" in text, text.split("\n\n")[0]
+    check_settled(text, codes, chip)
+    assert not under_verdict(text), under_verdict(text)
+
+
+for data_bits, check_bits in [(64, 8), (32, 6)] * 3:
+    chip = new_chip(data_bits, check_bits)
+    unsized = f"--log - --data-bits {data_bits}"
+    sized = f"{unsized} --check-bits {check_bits}"
+    settled = check_settles_by_next(sized, chip)
+
+    half = (1 << data_bits // 2) - 1
+    log = settled + log_from(chip, [half, half << data_bits // 2] * 50_000)
+    check_stays_settled(sized, log, chip)
+    check_stays_settled(unsized, log, chip)
