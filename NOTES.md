@@ -53,4 +53,5 @@
 - A comment may hold any bytes, and a byte-order mark at the start is skipped.
 - A word is too wide by its value, so it may have any number of leading zeros.
 - A log never "says too little to search" at 16 data bits or fewer, or if it was saved from a settled run.
+- If a log still says too little after the sieve's second try, its "Search:" line and its patterns are those of the first.
 - The patterns of `--next` depend on `--seed`, the wrong corrections and the number of reads. So a round that showed nothing new is followed by other patterns, even with the same seed.

@@ -84,7 +84,11 @@ The log isn't empty, and doesn't end in LF. This can come under any verdict. Tha
 
 `--check-bits` was left out, and the verdict is "exactly N codes" or "more codes than are shown". One of those codes, shown or not, has all the equations of every other. This is where `--next` leads a SEC-DED chip. Patterns are still offered, since the chip may have fewer check bits. If you follow the advice, the log settles on that code, with the first warning above.
 
-**When a log says too little.** The sieve takes in the data bits from d0 up, and can only use a wrong correction once it has reached the highest 1 in either word. It gives up rather than hold more than 16,777,216 candidates, or make more than 1,000,000,000 trials of a wrong correction on a candidate. That keeps a run to some seconds and under 1 GB, besides what a very long log or a large `--codes` or `--steps` needs. Neither limit applies within 16 data bits, or while there are at most 8,192 candidates. Random patterns on a wide chip nearly all have a high bit set, so even a million of them can say too little. Use `--next` then.
+**When a log says too little.** The sieve takes in the data bits from d0 up, and can only use a wrong correction once it has reached the highest 1 in either word. It gives up rather than hold more than 16,777,216 candidates, or make more than 1,000,000,000 trials of a wrong correction on a candidate. If it's the trials that run out, it gets one more try, without the wrong corrections that follow from others of the same pattern. At most 64 are then left for each pattern, however often it was written. Neither limit applies within 16 data bits, or while there are at most 8,192 candidates. Random patterns on a wide chip nearly all have a high bit set, so even a million of them can say too little. Use `--next` then.
+
+More true reads never bring a settled log to the limit on candidates. A long test of half words or stripes leaves it settled too. But the second try has the same limit on trials, so a log that's already close to it can still be tipped over.
+
+The limits keep a run to some seconds and under 1 GB, besides what a very long log or a large `--codes` or `--steps` needs. Every wrong read is kept in memory, and ten million reads take a few seconds and some 400 MB.
 
 ## How it works
 A 1 is a charged cell, and a leak makes it 0. So if a 0 comes back as a 1, the decoder flipped it, and it did that to make the data agree with the check cells. Those can only have lost charge. So **each hidden equation that's odd on the word read is odd on the word written** (src/clue.stet).

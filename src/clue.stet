@@ -48,6 +48,33 @@ pub fn Clue.is_explained_by(self, code: Code) -> Bool {
   code.equations.all(equation => @allows(equation))
 }
 
+// Leaves out each clue that follows from earlier ones with the same word written, so that no word
+// keeps more than 64. The rest come in the order of their words written.
+//
+// A clue only tests the equations that are even on its word written, and asks them to be even on
+// its word read. An equation that's even on some words is even on their XOR too.
+pub fn essential(clues: [Clue]) -> List<Clue> {
+  // The basis has the current word written, and then what was new in each read of it.
+  var kept = List<Clue>(), basis = List<Word>()
+  for clue in clues.sorted_by(clue => clue.written) {
+    if basis.first() != clue.written { basis = [clue.written] }
+    news = reduced(clue.read, basis)
+    if news != 0 {
+      basis.push(news)
+      kept.push(clue)
+    }
+  }
+
+  kept
+}
+
+// Clears the highest bit of each word of the basis in turn, by XORing that word in.
+fn reduced(read: Word, basis: [Word]) -> Word {
+  var rest = read
+  for known in basis { rest = min(rest, rest ^ known) }
+  rest
+}
+
 // A code is never ruled out by a wrong correction of its own.
 pub proof fn Clue.spares_its_source(self, code: Code, fault: Fault) {
   require code.read_back(@written, fault) == @read

@@ -19,3 +19,25 @@ test "a code explains exactly the wrong corrections that some leak makes it give
     expect Clue { written, read }.is_explained_by(code) == possible.has(read)
   }
 }
+
+test "the essential clues of each width allow the same masks as all of them" (
+  reads: List<(Bool, u8, u8)>,
+) {
+  // Two words are written, and each has four bits that can be flipped.
+  clues = reads
+    .map(((is_low, kept, choice)) => {
+      written: Word = if is_low { 0x0f } else { 0x3c }
+      flipped = (if is_low { [4, 5, 6, 7] } else { [0, 1, 6, 7] })[Int(choice) % 4]
+      Clue { written, read: (written & Word(kept)) | bit(flipped) }
+    })
+    .sorted_by(clue => clue.width())
+  fewer = essential(clues)
+  expect fewer.size <= 2 * 7
+
+  for width in 5..=8 {
+    for mask in Word(0)..bit(width) {
+      expect fewer.all(clue => clue.width() > width or clue.allows(mask))
+        == clues.all(clue => clue.width() > width or clue.allows(mask))
+    }
+  }
+}

@@ -77,7 +77,7 @@ pub fn solve(
   claim result.codes.size <= max_codes and result.steps <= max_steps
 
   var sieve = Sieve(), steps_left = max_steps
-  if not sift(edit sieve, in_sieve_order(book.clues), book.data_bits, limits) {
+  if not sift_or_retry(edit sieve, in_sieve_order(book.clues), book.data_bits, limits) {
     return Solution { verdict: :too_vague, codes: [], sieve, steps: 0 }
   }
 
@@ -213,11 +213,29 @@ fn in_sieve_order(clues: Set<Clue>) -> List<Clue> {
 
 fn rank(clue: Clue) -> (Width, Word, Word) { (clue.width(), clue.written, clue.read) }
 
-// Applies each clue, and takes in every data bit. Returns false if the limits stop it first.
-fn sift(edit sieve: Sieve, clues: [Clue], data_bits: Width, limits: Limits) -> Bool {
+// Returns false if the limits stop it, and then the sieve is as the first try left it.
+//
+// A pattern that's written many times gives thousands of clues that say the same few things, and
+// those can use up the trials. So it then tries again without them.
+fn sift_or_retry(edit sieve: Sieve, clues: [Clue], data_bits: Width, limits: Limits) -> Bool {
+  ending = sift(edit sieve, clues, data_bits, limits)
+  if ending is not :too_many_trials { return ending is :sifted }
+
+  fewer = clue.essential(clues).sorted_by(clue => rank(clue))
+  if fewer.size == clues.size { return false }
+  var second = Sieve()
+  if sift(edit second, fewer, data_bits, limits) is not :sifted { return false }
+  sieve = second
+  true
+}
+
+type Sifting = sifted | too_many_candidates | too_many_trials
+
+// Applies each clue, and takes in every data bit, unless a limit stops it first.
+fn sift(edit sieve: Sieve, clues: [Clue], data_bits: Width, limits: Limits) -> Sifting {
   proved require sieve.width <= data_bits and every clue in clues { clue.width() <= data_bits }
-  claim if result { sieve.width == data_bits } else { data_bits > sure_width }
-  claim if result {
+  claim if result is :sifted { sieve.width == data_bits } else { data_bits > sure_width }
+  claim if result is :sifted {
     every clue: Clue {
       sieve.clues.has(clue) == ((old sieve.clues).has(clue) or clues.has(clue))
     }
@@ -225,13 +243,16 @@ fn sift(edit sieve: Sieve, clues: [Clue], data_bits: Width, limits: Limits) -> B
 
   var trials = 0
   for clue in clues {
-    if not widen_to(edit sieve, clue.width(), limits) { return false }
+    if not widen_to(edit sieve, clue.width(), limits) { return :too_many_candidates }
     trials += sieve.candidates.size
-    if trials > limits.trials and is_limited(sieve.width, sieve.candidates.size) { return false }
+    if trials > limits.trials and is_limited(sieve.width, sieve.candidates.size) {
+      return :too_many_trials
+    }
+
     sieve.add(clue)
   }
 
-  widen_to(edit sieve, data_bits, limits)
+  if widen_to(edit sieve, data_bits, limits) { :sifted } else { :too_many_candidates }
 }
 
 fn widen_to(edit sieve: Sieve, width: Width, limits: Limits) -> Bool {

@@ -139,6 +139,23 @@ test "the sieve makes as many trials as its limit, and no more" {
     == :too_vague
 }
 
+test "clues that follow from others get a second try, which only counts if it gets through" {
+  // The first three imply the others, and each halves the masks that are even on 0b111.
+  reads = [0, 1, 2, 3, 4].map(kept => (Word(0b111), bit(16) | Word(kept)))
+  book = book_of(17, reads)
+  needed = (1 << 17) + (3 << 15) + (5 << 14)
+  enough = solve(book, 5, 4, 0, Limits { ..usual_limits, trials: needed })
+  expect enough.verdict == :out_of_steps
+  expect enough.sieve.candidates == solve(book, 5, 4, 0, usual_limits).sieve.candidates
+
+  expect solve(book, 5, 4, 0, Limits { ..usual_limits, trials: needed - 1 }).verdict == :too_vague
+
+  // With one more data bit, the second try meets the other limit, and the first one is reported.
+  wider = book_of(18, reads)
+  stopped = solve(wider, 5, 4, 0, Limits { candidates: 1 << 17, trials: needed })
+  expect stopped.verdict == :too_vague and stopped.sieve.clues.size == 3
+}
+
 test "no limit stops the sieve at 16 data bits" {
   book = book_of(16, [(1, bit(15))])
   expect solve(book, 5, 4, 0, no_room).verdict == :out_of_steps

@@ -27,7 +27,7 @@ for data_bits, check_bits in [(64, 8), (32, 6)] * 3:
     chip = new_chip(data_bits, check_bits)
     unsized = f"--log - --data-bits {data_bits}"
     sized = f"{unsized} --check-bits {check_bits}"
-    settled = check_settles_by_next(sized, chip)
+    settled = check_settles_by_next(unsized, chip)  # So it's settled with the size too.
 
     half = (1 << data_bits // 2) - 1
     log = settled + log_from(chip, [half, half << data_bits // 2] * 50_000)
