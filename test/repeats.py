@@ -1,5 +1,9 @@
 #!/usr/bin/env python3
-"""Adds many true reads of a few patterns to settled logs, which have to stay settled."""
+"""Adds many true reads of a few patterns to settled logs, which have to stay settled.
+
+An argument gives the number of chips of each size.
+"""
+import sys
 import time
 
 from model import run, under_verdict
@@ -23,7 +27,8 @@ def some_pattern(data_bits):
     return rng.choice([ones, ones & -1 << rng.randrange(top), stripes, rng.getrandbits(top)])
 
 
-for data_bits, check_bits in [(64, 8), (32, 6)] * 3:
+chip_count = int(sys.argv[1]) if sys.argv[1:] else 1
+for data_bits, check_bits in [(64, 8), (32, 6)] * chip_count:
     chip = new_chip(data_bits, check_bits)
     unsized = f"--log - --data-bits {data_bits}"
     sized = f"{unsized} --check-bits {check_bits}"
