@@ -54,9 +54,25 @@ pub fn Clue.is_explained_by(self, code: Code) -> Bool {
 // A clue only tests the equations that are even on its word written, and asks them to be even on
 // its word read. An equation that's even on some words is even on their XOR too.
 pub fn essential(clues: [Clue]) -> List<Clue> {
+  claim every clue in result { clues.has(clue) }
+  claim every equation: Word {
+    if all_allow(result, equation) { all_allow(clues, equation) }
+  }
+
+  by_pattern = clues.sorted_by(clue => clue.written)
+  proof permutation_has_same_items(by_pattern, clues)
+
   // The basis has the current word written, and then what was new in each read of it.
   var kept = List<Clue>(), basis = List<Word>()
-  for clue in clues.sorted_by(clue => clue.written) {
+  for at, clue in by_pattern {
+    invariant every done in kept { by_pattern.has(done) }
+    invariant every equation: Word {
+      if all_allow(kept, equation) {
+        all_allow(by_pattern[..at], equation)
+          and (basis.is_empty() or parity(equation, basis[0]) or is_even_on(equation, basis))
+      }
+    }
+
     if basis.first() != clue.written { basis = [clue.written] }
     news = reduced(clue.read, basis)
     if news != 0 {
@@ -70,9 +86,34 @@ pub fn essential(clues: [Clue]) -> List<Clue> {
 
 // Clears the highest bit of each word of the basis in turn, by XORing that word in.
 fn reduced(read: Word, basis: [Word]) -> Word {
+  claim every equation: Word {
+    if is_even_on(equation, basis) { parity(equation, result) == parity(equation, read) }
+  }
+
   var rest = read
-  for known in basis { rest = min(rest, rest ^ known) }
+  for known in basis {
+    invariant every equation: Word {
+      if is_even_on(equation, basis) { parity(equation, rest) == parity(equation, read) }
+    }
+
+    prove every equation: Word {
+      parity(equation, rest ^ known) == (parity(equation, rest) != parity(equation, known))
+    } by {
+      word.parity_is_linear(equation, rest, known)
+    }
+
+    rest = min(rest, rest ^ known)
+  }
+
   rest
+}
+
+pub spec fn all_allow(clues: [Clue], equation: Word) -> Bool {
+  every clue in clues { clue.allows(equation) }
+}
+
+spec fn is_even_on(equation: Word, words: [Word]) -> Bool {
+  every data in words { not parity(equation, data) }
 }
 
 // A code is never ruled out by a wrong correction of its own.

@@ -1,6 +1,6 @@
 // Finds the codes that explain a log, where there's no chip to test further.
 import ./assembly { Assembly }
-import ./clue { Clue, observe }
+import ./clue { Clue, all_allow, essential, observe }
 import ./code { CheckBits, Code, DataBits, Shape, max_check_bits, min_check_bits }
 import ./finder { CodeCount }
 import ./logbook { Logbook }
@@ -218,13 +218,28 @@ fn rank(clue: Clue) -> (Width, Word, Word) { (clue.width(), clue.written, clue.r
 // A pattern that's written many times gives thousands of clues that say the same few things, and
 // those can use up the trials. So it then tries again without them.
 fn sift_or_retry(edit sieve: Sieve, clues: [Clue], data_bits: Width, limits: Limits) -> Bool {
+  proved require sieve.width == 0 and sieve.clues.is_empty()
+  proved require every clue in clues { clue.width() <= data_bits }
+  claim if result { sieve.width == data_bits } else { data_bits > sure_width }
+  claim if result {
+    every clue in sieve.clues { clues.has(clue) }
+  }
+
+  // A clue is only left out if it rules out no equation that the others allow.
+  claim if result {
+    every equation: Word {
+      if every clue in sieve.clues { clue.allows(equation) } { all_allow(clues, equation) }
+    }
+  }
+
   ending = sift(edit sieve, clues, data_bits, limits)
   if ending is not :too_many_trials { return ending is :sifted }
 
-  fewer = clue.essential(clues).sorted_by(clue => rank(clue))
+  fewer = in_sieve_order(Set.of(essential(clues)))
   if fewer.size == clues.size { return false }
   var second = Sieve()
   if sift(edit second, fewer, data_bits, limits) is not :sifted { return false }
+  prove every clue in essential(clues) { second.clues.has(clue) }
   sieve = second
   true
 }
