@@ -165,6 +165,7 @@ pub spec fn Code.can_give(self, written: Word, read: Word) -> Bool {
 // Says whether some leak gives this read, in which no 0 came back as a 1.
 pub fn Code.can_lose(self, written: Word, read: Word) -> Bool {
   require read & ~written == 0
+  claim result == @can_give(written, read)
 
   // If the decoder can put a bit right to give the read, it can also leave the read alone. So the
   // data cells may as well hold it, and the check cells have to keep the decoder from blaming one.
@@ -172,10 +173,24 @@ pub fn Code.can_lose(self, written: Word, read: Word) -> Bool {
   agreeing = @checks(read)
   var stored = charged
   while @syndromes.has(stored ^ agreeing) {
-    if stored == 0 { return false }
+    invariant stored & ~charged == 0
+    invariant every higher: Checks {
+      if higher & ~charged == 0 and higher > stored { @syndromes.has(higher ^ agreeing) }
+    }
+
+    if stored == 0 {
+      proof @always_blames(written, read)
+      return false
+    }
+
+    prove every lower: Checks {
+      if lower & ~charged == 0 and lower < stored { lower <= (stored - 1) & charged }
+    } by bits
+
     stored = (stored - 1) & charged  // This is the next subset down.
   }
 
+  proof @leaves_alone(written, read, stored)
   true
 }
 

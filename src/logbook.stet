@@ -48,6 +48,13 @@ pub fn Logbook.add_read(edit self, written: Word, read: Word, line_number: Size)
       == ((old @clues).has(clue) or (succeeds and clue.written == written and clue.read == read))
   }
 
+  // Each other read that came back wrong becomes a loss.
+  claim if succeeds and read != written and read | written == written {
+    @losses == old @losses + [Loss { written, read, line_number }]
+  } else {
+    @losses == old @losses
+  }
+
   if (written | read).bit_width() > @data_bits { fail BadLine.too_wide }
   if (read & ~written).count_ones() > 1 { fail BadLine.several_flips }
 
@@ -61,6 +68,8 @@ pub fn Logbook.add_read(edit self, written: Word, read: Word, line_number: Size)
 
 // Returns the losses that no leak could cause under this code, in the log's order.
 pub fn Logbook.impossible_losses(self, code: Code) -> List<Loss> {
+  claim result == @losses.filter(loss => not code.can_give(loss.written, loss.read))
+
   @losses.filter(loss => not code.can_lose(loss.written, loss.read))
 }
 

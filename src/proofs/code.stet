@@ -53,3 +53,35 @@ proof fn order_is_ignored(a: [Word], b: [Word], bits: Word, least: Int) {
 
   permutation_has_same_items(a, b)
 }
+
+// The data cells hold the read, and the check cells that are left make the decoder blame none.
+proof fn Code.leaves_alone(self, written: Word, read: Word, stored: Checks) {
+  require read & ~written == 0, stored & ~@checks(written) == 0
+  require not @syndromes.has(stored ^ @checks(read))
+  claim @can_give(written, read)
+
+  spec fault = Fault { data: written & ~read, checks: @checks(written) & ~stored }
+  prove written & ~fault.data == read and @checks(written) & ~fault.checks == stored
+  prove @can_leak(written, fault) and @read_back(written, fault) == read
+}
+
+proof fn Code.always_blames(self, written: Word, read: Word) {
+  require every stored: Checks {
+    if stored & ~@checks(written) == 0 { @syndromes.has(stored ^ @checks(read)) }
+  }
+
+  claim not @can_give(written, read)
+
+  prove every fault: Fault { @read_back(written, fault) != read } by {
+    spec stored = @checks(written) & ~fault.checks
+    prove stored & ~@checks(written) == 0 by bits
+    @blames_none(written, fault)
+  }
+}
+
+// What the decoder gives out would be left alone, if it were read again with the same check cells.
+proof fn Code.blames_none(self, written: Word, fault: Fault) {
+  claim not @syndromes.has((@checks(written) & ~fault.checks) ^ @checks(@read_back(written, fault)))
+
+  if @blamed_bit(written, fault) is not none { @correction_fits_checks(written, fault) }
+}
