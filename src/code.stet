@@ -116,11 +116,43 @@ pub fn Code.shape(self) -> Shape {
   Shape { data_bits: @syndromes.size, check_bits: @equations.size }
 }
 
+// The other code has the same data bits, and all of this one's equations.
+pub spec fn Code.is_part_of(self, other: Code) -> Bool {
+  @shape().data_bits == other.shape().data_bits
+    and every equation in @equations { other.equations.has(equation) }
+}
+
 // A check bit is spare if the other equations still make a code.
 pub fn Code.has_spare_check_bit(self) -> Bool {
-  for at in 0..@equations.size {
-    _ = Code(@equations[..at] + @equations[at + 1..]) catch _ { continue }
+  claim result == any smaller: Code {
+    smaller.is_part_of(self) and smaller.equations.size < @equations.size
+  }
+
+  for at, spare in @equations {
+    invariant every smaller: Code {
+      if smaller.is_part_of(self) {
+        every needed in @equations[..at] { smaller.equations.has(needed) }
+      }
+    }
+
+    others = @equations.filter(equation => equation != spare)
+    prove every smaller: Code {
+      if smaller.is_part_of(self) and not smaller.equations.has(spare) {
+        is_code(others, @shape().data_bits)
+      }
+    } by {
+      smaller.stays_a_code(others)
+    }
+
+    smaller = Code(others) catch _ { continue }
+    proof smaller.has_same_data_bits(self, spare)
     return true
+  }
+
+  prove every smaller: Code {
+    if smaller.is_part_of(self) { smaller.equations.size >= @equations.size }
+  } by {
+    pigeonhole(@equations, equation => equation, smaller.equations)
   }
 
   false

@@ -1,4 +1,6 @@
 // Finds the codes that explain a log, where there's no chip to test further.
+part proofs/caveats
+
 import ./assembly { Assembly }
 import ./clue { Clue, all_allow, essential, observe }
 import ./code { CheckBits, Code, DataBits, Shape, max_check_bits, min_check_bits }

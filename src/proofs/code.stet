@@ -85,3 +85,60 @@ proof fn Code.blames_none(self, written: Word, fault: Fault) {
 
   if @blamed_bit(written, fault) is not none { @correction_fits_checks(written, fault) }
 }
+
+// More equations never spoil a code.
+pub proof fn Code.stays_a_code(self, equations: [Word]) {
+  require equations.size <= 8, equations.all_distinct(equation => equation), not equations.has(0)
+  require every equation in equations { equation.bit_width() <= @shape().data_bits }
+  require every equation in @equations { equations.has(equation) }
+  claim is_code(equations, @shape().data_bits)
+
+  @is_valid()
+  pigeonhole(@equations, equation => equation, equations)
+  prove every p in 0..64 {
+    @equations.count(equation => has_bit(equation, p))
+      <= equations.count(equation => has_bit(equation, p))
+  } by {
+    counts_no_more(@equations, equations, p)
+  }
+}
+
+proof fn counts_no_more(few: [Word], many: [Word], p: Position) {
+  require few.all_distinct(equation => equation), every equation in few { many.has(equation) }
+  claim few.count(equation => has_bit(equation, p)) <= many.count(equation => has_bit(equation, p))
+
+  pigeonhole(
+    few.filter(equation => has_bit(equation, p)),
+    equation => equation,
+    many.filter(equation => has_bit(equation, p)),
+  )
+}
+
+// The last data bit is in two equations, so it's still there without one of them.
+proof fn Code.has_same_data_bits(self, whole: Code, spare: Word) {
+  require every equation in @equations { whole.equations.has(equation) }
+  require every equation in whole.equations { equation == spare or @equations.has(equation) }
+  claim @shape().data_bits == whole.shape().data_bits
+
+  spec top = whole.shape().data_bits - 1
+  whole.is_valid()
+  prove has_bit(low_bits(top + 1), top)
+  counts_no_more(whole.equations, @equations + [spare], top)
+  prove any equation in @equations { has_bit(equation, top) }
+  prove every equation in @equations {
+    if has_bit(equation, top) { equation.bit_width() > top }
+  }
+}
+
+pub proof fn Code.can_take(self, extra: Word) {
+  require @equations.size < 8, not @equations.has(extra)
+  require extra != 0, extra.bit_width() <= @shape().data_bits
+  claim any larger: Code {
+    @is_part_of(larger) and is_permutation(larger.equations, @equations + [extra])
+  }
+
+  @stays_a_code(@equations + [extra])
+  spec larger = Code(@equations + [extra])
+  permutation_has_same_items(larger.equations, @equations + [extra])
+  prove @is_part_of(larger)
+}
