@@ -118,8 +118,7 @@ pub fn log_caveats(
     text.add("Warning: line {number} has no line ending, so the log may be cut short.\n")
   }
 
-  has_rivals = check_bits is none and solution.verdict is :tied | :more_codes
-  if has_rivals and solver.enclosing_code(solution.sieve) is some(code) {
+  if check_bits is none and solution.enclosing_code() is some(code) {
     count = code.shape().check_bits
     text.add(
       "Every code is part of one with {count} check bits. If the chip has {count}, more reads won't help: give --check-bits {count}.\n"

@@ -95,6 +95,12 @@ pub proof fn Sieve.keeps(self, equation: Word) {
   only_low_bits_matter(equation, @clues, @width)
 }
 
+pub proof fn Sieve.keeps_empty_mask(self) {
+  claim @candidates.size >= 1 and @candidates[0] == 0
+
+  @keeps(0)
+}
+
 proof fn only_low_bits_matter(mask: Word, clues: Set<Clue>, width: Width) {
   claim passes(mask & low_bits(width), clues, width) == passes(mask, clues, width)
 

@@ -3,7 +3,7 @@ part proofs/caveats
 
 import ./assembly { Assembly }
 import ./clue { Clue, all_allow, essential, observe }
-import ./code { CheckBits, Code, DataBits, Shape, max_check_bits, min_check_bits }
+import ./code { CheckBits, Code, DataBits, Shape, is_code, max_check_bits, min_check_bits }
 import ./finder { CodeCount }
 import ./logbook { Logbook }
 import ./sieve { Sieve }
@@ -60,6 +60,8 @@ pub fn solve(
       and any code: Code { fits(code, book, check_bits) and not result.codes.has(code) }
   }
 
+  claim if result.verdict is :tied | :more_codes { has_rivals(book) }
+
   // If the check bits aren't given, no chip that could have made the log is told it has another
   // code, or none.
   claim if check_bits is none {
@@ -71,6 +73,9 @@ pub fn solve(
       }
     }
   }
+
+  // The sieve that's returned has been through the whole log.
+  claim if result.verdict is not :too_vague { stands_for(result.sieve, book) }
 
   // It only gives up if a budget or a limit stops it.
   claim (result.verdict is :out_of_steps)
@@ -98,15 +103,46 @@ pub fn solve(
     :out_of_steps => :out_of_steps
   }
 
+  prove if found.codes.size >= 1 { fits(found.codes[0], book, none) }
+  prove if found.codes.size >= 2 {
+    fits(found.codes[1], book, none) and found.codes[0] != found.codes[1]
+  }
+
   Solution { verdict, codes: found.codes, sieve, steps: max_steps - steps_left }
 }
 
-// Returns the code that has all the equations of every other, if the sieve leaves several.
-//
-// Any candidate can join a code that has room for it. So if there's such a code, it has them all.
-pub fn enclosing_code(sieve: Sieve) -> Code? {
-  // The first candidate is the empty mask.
-  Code(sieve.candidates[1..]) catch _ { none }
+// If the verdict is that there are several codes, returns the one that has all the equations of
+// every other, of any size. It needn't be among those that are shown.
+pub fn Solution.enclosing_code(self) -> Code? {
+  claim if result is some(whole) {
+    @verdict is :tied | :more_codes and has_every_candidate(whole, @sieve)
+  }
+
+  claim every whole: Code {
+    if @verdict is :tied | :more_codes and has_every_candidate(whole, @sieve) { result == whole }
+  }
+
+  if @verdict is not :tied | :more_codes { return none }
+
+  // Any candidate can join a code that has room for it, so such a code would have them all. The
+  // first is the empty mask.
+  proof @sieve.keeps_empty_mask()
+  equations = @sieve.candidates[1..]
+  prove every whole: Code {
+    has_every_candidate(whole, @sieve) == (whole.equations == equations)
+  } by {
+    if has_every_candidate(whole, @sieve) {
+      same_members_sorted(whole.equations, equations, (x, y) => x < y)
+    }
+  }
+
+  prove every whole: Code { is_code(whole.equations, whole.shape().data_bits) } by {
+    whole.is_valid()
+  }
+
+  whole = Code(equations) catch _ { return none }
+  proof permutation_sorted(whole.equations, equations, (x, y) => x < y)
+  whole
 }
 
 // The sizes share the steps and the room for codes, and those with the fewest check bits go first.
@@ -180,6 +216,14 @@ pub proof fn order_is_ignored(
 spec fn fits(code: Code, book: Logbook, check_bits: CheckBits?) -> Bool {
   has_size(code, book.data_bits, check_bits)
     and every clue in book.clues { code.can_give(clue.written, clue.read) }
+}
+
+spec fn stands_for(sieve: Sieve, book: Logbook) -> Bool {
+  sieve.width == book.data_bits
+    and (every clue in sieve.clues { clue.width() <= sieve.width })
+    and every code: Code {
+      finder.explains_all(code, sieve.clues) == finder.explains_all(code, book.clues)
+    }
 }
 
 spec fn has_size(code: Code, data_bits: Int, check_bits: CheckBits?) -> Bool {

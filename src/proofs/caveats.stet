@@ -70,3 +70,108 @@ proof fn grows_into(smaller: Code, only: Code, data_bits: Int, clues: Set<Clue>)
     }
   }
 }
+
+// Without the check bits, a code is called the enclosing one just if the verdict is that there are
+// several, and it explains the log, and so does no code with an equation that it lacks.
+pub proof fn enclosing_code_has_all(book: Logbook, codes: CodeCount, steps: Size, limits: Limits) {
+  claim if solve(book, none, codes, steps, limits) returns solution {
+    if solution.enclosing_code() returns found {
+      every whole: Code {
+        (found == whole) == (solution.verdict is :tied | :more_codes and encloses_all(whole, book))
+      }
+    }
+  }
+
+  prove every sieve: Sieve {
+    every whole: Code {
+      if stands_for(sieve, book) and has_rivals(book) {
+        encloses_all(whole, book) == has_every_candidate(whole, sieve)
+      }
+    }
+  } by {
+    encloses_by_candidates(whole, sieve, book)
+  }
+}
+
+spec fn encloses_all(whole: Code, book: Logbook) -> Bool {
+  fits(whole, book, none) and every code: Code {
+    if fits(code, book, none) { code.is_part_of(whole) }
+  }
+}
+
+spec fn has_rivals(book: Logbook) -> Bool {
+  any a: Code {
+    any b: Code { a != b and fits(a, book, none) and fits(b, book, none) }
+  }
+}
+
+spec fn has_every_candidate(whole: Code, sieve: Sieve) -> Bool {
+  every mask: Word {
+    whole.equations.has(mask) == (mask != 0 and sieve.candidates.has(mask))
+  }
+}
+
+proof fn encloses_by_candidates(whole: Code, sieve: Sieve, book: Logbook) {
+  require stands_for(sieve, book), has_rivals(book)
+  claim encloses_all(whole, book) == has_every_candidate(whole, sieve)
+
+  prove every code: Code {
+    fits(code, book, none)
+      == (code.shape().data_bits == sieve.width and assembly.is_made_of(code, sieve.candidates))
+  } by {
+    fits_if_allowed(code, book, none)
+    survives_if_made_of(code, sieve)
+  }
+
+  prove every mask in sieve.candidates { mask.bit_width() <= sieve.width }
+
+  if encloses_all(whole, book) {
+    prove every part: Code {
+      every mask in sieve.candidates {
+        if part != whole and fits(part, book, none) and mask != 0 { whole.equations.has(mask) }
+      }
+    } by {
+      takes_any_candidate(part, whole, mask, sieve)
+    }
+  }
+}
+
+proof fn survives_if_made_of(code: Code, sieve: Sieve) {
+  require every clue in sieve.clues { clue.width() <= sieve.width }
+  claim if code.shape().data_bits == sieve.width {
+    finder.explains_all(code, sieve.clues) == assembly.is_made_of(code, sieve.candidates)
+  }
+
+  if code.shape().data_bits == sieve.width {
+    prove every equation in code.equations { equation & word.low_bits(sieve.width) == equation }
+  }
+}
+
+// A part that isn't the whole has room for another equation, and with it is still a part.
+proof fn takes_any_candidate(part: Code, whole: Code, mask: Word, sieve: Sieve) {
+  require part != whole, part.is_part_of(whole), assembly.is_made_of(part, sieve.candidates)
+  require mask != 0, sieve.candidates.has(mask), mask.bit_width() <= part.shape().data_bits
+  require every code: Code {
+    if part.is_part_of(code) and assembly.is_made_of(code, sieve.candidates) {
+      code.is_part_of(whole)
+    }
+  }
+
+  claim whole.equations.has(mask)
+
+  pigeonhole(part.equations, equation => equation, whole.equations)
+  if part.equations.size == whole.equations.size {
+    same_members_sorted(part.equations, whole.equations, (x, y) => x < y)
+    code.relabeled_codes_are_equal(part, whole)
+  } else if not part.equations.has(mask) {
+    part.can_take(mask)
+    prove every larger: Code {
+      if part.is_part_of(larger) and is_permutation(larger.equations, part.equations + [mask]) {
+        whole.equations.has(mask)
+      }
+    } by {
+      permutation_has_same_items(larger.equations, part.equations + [mask])
+      prove assembly.is_made_of(larger, sieve.candidates) and larger.equations.has(mask)
+    }
+  }
+}
