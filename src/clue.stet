@@ -65,7 +65,6 @@ pub fn essential(clues: [Clue]) -> List<Clue> {
   // The basis has the current word written, and then what was new in each read of it.
   var kept = List<Clue>(), basis = List<Word>()
   for at, clue in by_pattern {
-    invariant every done in kept { by_pattern.has(done) }
     invariant every equation: Word {
       if all_allow(kept, equation) {
         all_allow(by_pattern[..at], equation)
@@ -92,10 +91,6 @@ fn reduced(read: Word, basis: [Word]) -> Word {
 
   var rest = read
   for known in basis {
-    invariant every equation: Word {
-      if is_even_on(equation, basis) { parity(equation, rest) == parity(equation, read) }
-    }
-
     prove every equation: Word {
       parity(equation, rest ^ known) == (parity(equation, rest) != parity(equation, known))
     } by {

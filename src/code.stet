@@ -128,13 +128,7 @@ pub fn Code.has_spare_check_bit(self) -> Bool {
     smaller.is_part_of(self) and smaller.equations.size < @equations.size
   }
 
-  for at, spare in @equations {
-    invariant every smaller: Code {
-      if smaller.is_part_of(self) {
-        every needed in @equations[..at] { smaller.equations.has(needed) }
-      }
-    }
-
+  for spare in @equations {
     others = @equations.filter(equation => equation != spare)
     prove every smaller: Code {
       if smaller.is_part_of(self) and not smaller.equations.has(spare) {
@@ -214,10 +208,6 @@ pub fn Code.can_lose(self, written: Word, read: Word) -> Bool {
       proof @always_blames(written, read)
       return false
     }
-
-    prove every lower: Checks {
-      if lower & ~charged == 0 and lower < stored { lower <= (stored - 1) & charged }
-    } by bits
 
     stored = (stored - 1) & charged  // This is the next subset down.
   }

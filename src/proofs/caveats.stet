@@ -162,16 +162,7 @@ proof fn takes_any_candidate(part: Code, whole: Code, mask: Word, sieve: Sieve) 
   pigeonhole(part.equations, equation => equation, whole.equations)
   if part.equations.size == whole.equations.size {
     same_members_sorted(part.equations, whole.equations, (x, y) => x < y)
-    code.relabeled_codes_are_equal(part, whole)
   } else if not part.equations.has(mask) {
     part.can_take(mask)
-    prove every larger: Code {
-      if part.is_part_of(larger) and is_permutation(larger.equations, part.equations + [mask]) {
-        whole.equations.has(mask)
-      }
-    } by {
-      permutation_has_same_items(larger.equations, part.equations + [mask])
-      prove assembly.is_made_of(larger, sieve.candidates) and larger.equations.has(mask)
-    }
   }
 }

@@ -62,7 +62,6 @@ proof fn Code.leaves_alone(self, written: Word, read: Word, stored: Checks) {
 
   spec fault = Fault { data: written & ~read, checks: @checks(written) & ~stored }
   prove written & ~fault.data == read and @checks(written) & ~fault.checks == stored
-  prove @can_leak(written, fault) and @read_back(written, fault) == read
 }
 
 proof fn Code.always_blames(self, written: Word, read: Word) {
@@ -122,7 +121,6 @@ proof fn Code.has_same_data_bits(self, whole: Code, spare: Word) {
 
   spec top = whole.shape().data_bits - 1
   whole.is_valid()
-  prove has_bit(low_bits(top + 1), top)
   counts_no_more(whole.equations, @equations + [spare], top)
   prove any equation in @equations { has_bit(equation, top) }
   prove every equation in @equations {
@@ -139,6 +137,5 @@ pub proof fn Code.can_take(self, extra: Word) {
 
   @stays_a_code(@equations + [extra])
   spec larger = Code(@equations + [extra])
-  permutation_has_same_items(larger.equations, @equations + [extra])
   prove @is_part_of(larger)
 }
