@@ -1,7 +1,7 @@
 # Notes
 
 ## Open questions about the spec
-- **If `--check-bits` is left out, is a log settled once the fewest check bits that fit have just one code?** We say no: it has to be the only code with any number from 3 to 8, or rule 2 would break. So a chip with a check bit to spare, whose equations make a code without one of them, never settles until `--check-bits` is given. That's common if it has more check bits than its data bits need, but rare at 64 data bits.
+None.
 
 ## Rules that must always hold
 1. Every code that I'm shown explains all the wrong corrections that were observed, or that are in my log.
@@ -14,6 +14,8 @@
 8. The order and repetition of a log's lines never change the verdict or the codes.
 9. No log crashes the program.
 10. A settled run's saved log settles on the same code, given its run's two sizes and as many `--steps`.
+11. Each line under a log's verdict appears just when README.md's rule for it says so, and changes no verdict, code, pattern or exit code.
+12. If a log settles with no warning, its code can give every read, and no code with fewer check bits explains it.
 
 ## Other rules
 ### Chips and codes
@@ -50,7 +52,8 @@
 - A given size that has no code at all, such as 64 data bits and 3 check bits, is a wrong option, with exit code 2.
 - If `--check-bits` is left out, the sizes are searched from the fewest check bits up, and share `--steps` and `--codes`. A size that has no code at all takes no steps.
 - `--leak` and `--reads` are refused with `--log` even at their default values.
-- A comment may hold any bytes, and a byte-order mark at the start is skipped.
+- A comment may hold any bytes, and a byte-order mark at the start is skipped. A log that has only that mark isn't empty, so its line 1 has no line ending.
+- A last line that's bad is refused, with no warning that the log may be cut short. So is a read that ends in CR alone.
 - A word is too wide by its value, so it may have any number of leading zeros.
 - A log never "says too little to search" at 16 data bits or fewer, or if it was saved from a settled run.
 - If a log still says too little after the sieve's second try, its "Search:" line and its patterns are those of the first.

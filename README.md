@@ -64,7 +64,7 @@ If it's not settled, `--next 200` lists 200 patterns to write. Add their reads t
 
 Any other report begins "Log: 8 data bits." Its codes may be of several sizes, those with the fewest check bits first, and `--steps` and `--codes` cover all the sizes together. Both ways above still settle a usual chip of 64 data bits and 7 or 8 check bits, in about five rounds of `--next 200`.
 
-A chip has a check bit to spare if its equations still make a code without one of them. That smaller code explains every wrong correction that the chip makes, so no log can settle it until you give `--check-bits`. This is common if a chip has more check bits than its data bits need. It's rare among invented chips of 64 data bits, but it's true of every code that also detects two bad bits (SEC-DED), such as the standard (72,64) ones.
+A chip has a check bit to spare if its equations still make a code without one of them. That smaller code explains every wrong correction that the chip makes, so no log can settle it until you give `--check-bits`, and the report says when it's time to. This is common if a chip has more check bits than its data bits need. It's rare among invented chips of 64 data bits, but it's true of every code that also detects two bad bits (SEC-DED), such as the standard (72,64) ones.
 
 **Lines under the verdict.** These come in this order, and change no verdict, code, pattern or exit code.
 
@@ -88,7 +88,7 @@ The log isn't empty, and doesn't end in LF. This can come under any verdict. Tha
 
 More true reads never bring a settled log to the limit on candidates. A long test of half words or stripes leaves it settled too. But the second try has the same limit on trials, so a log that's already close to it can still be tipped over.
 
-The limits keep a run to some seconds and under 1 GB, besides what a very long log or a large `--codes` or `--steps` needs. Every wrong read is kept in memory, and ten million reads take a few seconds and some 400 MB.
+The limits keep a run to some seconds and under 1 GB, besides what a very long log or a large `--codes` or `--steps` needs. Every wrong read is kept in memory, and ten million reads take seconds and some 400 MB, or about 1 GB if all are different wrong corrections.
 
 ## How it works
 A 1 is a charged cell, and a leak makes it 0. So if a 0 comes back as a 1, the decoder flipped it, and it did that to make the data agree with the check cells. Those can only have lost charge. So **each hidden equation that's odd on the word read is odd on the word written** (src/clue.stet).
@@ -112,22 +112,27 @@ A *wrong correction* is a read in which a 0 came back as a 1. A code *explains* 
 - The chip is read no more than `--reads` times, and the reads are only said to have run out if they did.
 
 **A log,** once its lines have been turned into words
-- A read is refused just if it's wider than the chip, or turns two or more 0s into 1s. Every other read is counted, and the wrong corrections are kept.
+- A read is refused just if it's wider than the chip, or turns two or more 0s into 1s. Every other read is counted, and those that came back wrong are kept.
 - The proposed codes have the given size, are all different, and explain every wrong correction.
 - "Only one", "exactly N" and "no code" are true of all codes of the given size. Without `--check-bits`, they're true of all codes with 3 to 8 check bits.
 - "More codes than are shown" means that `--codes` are shown, and that there's another.
 - Without `--check-bits`, a true log of a chip with 3 to 8 check bits never gets "no code", and a code that's called the only one is that chip's.
 - The order and repetition of the lines never change the verdict or the codes.
 - A log never says too little at 16 data bits or fewer.
+- A settled code is found to have a check bit to spare just if some code with fewer check bits explains the wrong corrections.
+- Of the wrong reads in which no 0 came back as a 1, a code is found unable to give just those that no leak could cause, with their repeats and in their order. A settled code can give all the other reads.
+- Without `--check-bits`, a code is found to have all the equations of every other just if it explains the log and has them, and the verdict is "exactly N" or "more codes than are shown".
 
 **What the proofs leave out**
-- A log is taken on trust. One false read, such as a last line that's cut short, can settle it on a wrong code. So can a wrong size, or a chip with more than 8 check bits.
+- A log is taken on trust. One false read, such as a last line that's cut short, can settle it on a wrong code. So can a wrong size, or a chip with more than 8 check bits. The warnings catch many of those, but a log with none may still be false.
 - It's proved that the steps are said to have run out just when a search gave up. It's only tested that a search doesn't give up while it has enough steps.
-- The proofs stop at the values that `investigate` (src/main.stet), `solve` (src/solver.stet) and `raw_faults` (src/diagnosis.stet) return. They don't say that a run ends, that it doesn't panic, or that it finds any code.
+- The proofs stop at the values that `investigate` (src/main.stet), `solve` (src/solver.stet), `raw_faults` (src/diagnosis.stet) and the functions that `log_caveats` (src/report.stet) asks return. They don't say that a run ends, that it doesn't panic, or that it finds any code.
 
 ## What's only tested
 - The options, the printed report and the exit code. test/replay.py checks the printed codes and the whole list of faults against a separate model of the chip, up to 64 data bits. On small chips, it also compares the verdict with trying every code.
 - Turning a log's lines into words, the numbers of bad lines, and that no log causes a crash.
+- Printing the lines under the verdict, their line numbers, and noticing that a log doesn't end in LF. test/caveats.py compares small logs with trying every code and every leak. test/wide_caveats.py tries 64 data bits, and ten million reads.
+- That a settled log stays settled after many reads of a few patterns. test/repeats.py tries that, and slow/repeats.sh does on more chips.
 - The limits on a log's candidates and trials, the patterns of `--next`, and that the logs above settle. test/logs.py and test/unknown_size.py try those at full size, and compare small logs with trying every code.
 - That `--save` writes every read in order, and that a settled run's log settles on the same code.
 - That usual chips settle within the default budget, and that a search that's stopped shows the codes that it should.
