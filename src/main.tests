@@ -4,117 +4,7 @@ import server/scenarios { CommandResult, read_file, run_command, start_command, 
 import ./code { Shape }
 import ./helpers { some_code }
 
-fn with_tool(scene: fn()) { scenarios.run(main, autostart: false, scene) }
-
-test "a whole report" with scenarios {
-  expected = """
-    Chip: 4 data bits, 3 hidden check bits, 50% leak, seed 1.
-    Tests: 1 read showed 1 wrong correction.
-    Search: 14 steps, with 11 candidate equations left for 4 of 4 data bits.
-
-    Wrong corrections:
-      wrote 0x5, read 0xc: d3 was flipped
-
-    Settled: only one code explains the wrong corrections, apart from relabeling its check bits.
-
-    Code 1 (the chip's secret):
-      c0  0xb  #.##
-      c1  0xd  ##.#
-      c2  0xe  ###.
-
-    Failure: wrote 0x5, read 0xc, so d0 d3 came back wrong.
-      Under code 1, these cells leaked:
-        d0 c2
-
-    """
-
-  // It's the same however the secret's check bits are labeled.
-  with_tool(() => {
-    for secret in ["b,d,e", "e,b,d", "0xD,0XB,0e"] {
-      expect run_command("--secret {secret} --clues") == CommandResult { stdout: expected }
-    }
-  })
-}
-
-test "with no options it finds an invented chip's code, and a seed repeats" with scenarios {
-  with_tool(() => {
-    plain = run_command("")
-    expect plain.exit_code == 0 and plain.stdout.contains("Code 1 (the chip's secret)")
-    expect run_command("--seed 1 --data-bits 32 --check-bits 6") == plain
-    expect run_command("--seed 2").stdout.lines()[7] != plain.stdout.lines()[7]
-  })
-}
-
-table Stop  | arguments: Str                                | message: Str {
-  too_early | "--reads 0"                                   | "0 reads ran out. No code was found yet."
-  no_steps  | "--steps 0"                                   | "0 steps ran out. No code was found yet."
-  neither   | "--secret b,d,e --reads 0 --steps 5"          | "0 reads and 5 steps ran out. No code"
-  one_found | "--secret b,d,e --leak 0 --reads 9 --codes 1" | "9 reads ran out. Other codes may"
-  tie       | "--secret b,d,e --reads 0"                    | "0 reads ran out. Exactly 4 codes explain"
-}
-
-test "a budget that runs out is reported, with exit code 1" with scenarios {
-  stop = each(Stop.all)
-  with_tool(() => {
-    outcome = run_command(stop.arguments)
-    expect outcome.exit_code == 1 and not outcome.stdout.contains("only")
-    expect outcome.stdout.contains("Not settled: the budget of {stop.message}")
-  })
-}
-
-test "a search that finishes after the last read settles the chip" with scenarios {
-  with_tool(() => {
-    outcome = run_command("--data-bits 16 --seed 10 --reads 100")
-    expect outcome.exit_code == 0 and outcome.stdout.contains("Settled: only one code")
-  })
-}
-
-test "a code that was found is still shown if the next search runs out of steps" with scenarios {
-  steps = each(46, 47)  // The first search finds two codes, and needs 47 steps to finish.
-  with_tool(() => {
-    outcome = run_command("--data-bits 8 --seed 2 --steps {steps}")
-    expect outcome.exit_code == 1 and outcome.stdout.contains("(the chip's secret)")
-  })
-}
-
-test "a given failure is explained under each surviving code" with scenarios {
-  with_tool(() => {
-    lines =
-      run_command("--secret b,d,e --reads 0 --failure 8 9").stdout.lines().map(line => "{line}")
-    expect lines.last_items(6) == [
-      "Failure: wrote 0x8, read 0x9, so d0 came back wrong.",
-      "  Under code 1, no leak could cause it.",
-      "  Under code 2, no leak could cause it.",
-      "  Under code 3, no leak could cause it.",
-      "  Under code 4, these cells leaked:",
-      "    c0 c1",
-    ]
-    expect lines.filter(line => line.contains("secret")) == ["Code 4 (the chip's secret):"]
-  })
-}
-
-table Mistake  | arguments: Str                   | message: Str {
-  too_wide     | "--data-bits 65"                 | "--data-bits must be 2 to 64"
-  no_codes     | "--codes 0"                      | "--codes must be at least 1"
-  few_checks   | "--check-bits 5"                 | "no code has 32 data bits and 5 check bits"
-  many_checks  | "--data-bits 2 --check-bits 4"   | "no code has 2 data bits and 4 check bits"
-  two_sizes    | "--secret b,d,e --data-bits 4"   | "--secret sets the chip's size"
-  not_hex      | "--secret b,,e"                  | "--secret must be hexadecimal"
-  long_mask    | "--secret b,d,10000000000000000" | "--secret must be hexadecimal"
-  weak_secret  | "--secret 1,2,4"                 | "--secret: each data bit has to be in at least"
-  no_failure   | "--failure 5 0x5"                | "--failure: the two words are the same"
-  lone_next    | "--next 5"                       | "--next needs --log"
-  wide_failure | "--data-bits 4 --failure 1 11"   | "--failure: the chip has only 4 data bits"
-}
-
-test "a mistake in the options is refused, with exit code 2" with scenarios {
-  mistake = each(Mistake.all)
-  with_tool(() => {
-    outcome = run_command(mistake.arguments)
-    expect outcome.exit_code == 2 and outcome.stdout == ""
-    expect outcome.stderr.starts_with("codefinder: {mistake.message}")
-  })
-}
+pub fn with_tool(scene: fn()) { scenarios.run(main, autostart: false, scene) }
 
 test "lost output gives exit code 3" with scenarios {
   with_tool(() => {
@@ -457,13 +347,6 @@ test "--help says that the check bits may be left out" with scenarios {
   })
 }
 
-test "a bad line is refused without the check bits too" with scenarios {
-  with_tool(() => {
-    outcome = run_command("--log - --data-bits 4", input: "5 c\n# next\n15 c\n")
-    expect outcome.exit_code == 2 and outcome.stdout == "" and outcome.stderr.contains("line 3")
-  })
-}
-
 test "one code of the fewest check bits settles nothing while larger ones fit" with scenarios {
   expected = """
     Log: 4 data bits.
@@ -494,45 +377,6 @@ test "one code of the fewest check bits settles nothing while larger ones fit" w
   with_tool(() => {
     expect run_command("--log - --data-bits 4 --codes 2", input: "5 c")
       == CommandResult { exit_code: 1, stdout: expected }
-  })
-}
-
-table BadLogCase | log: Str                      | message: Str {
-  two_flips      | "# run 2\n5 c\n\n1 6\n5 zz\n" | "line 4: two or more 0s"
-  not_hex        | "5 c\r\n\r\n5 zz\r\n1 6\r\n"  | "line 3: expected the word written"
-  too_wide       | "10 0"                        | "line 1: a word is wider than the chip"
-}
-
-test "a log's first bad line is named, with exit code 2 and no report" with scenarios {
-  bad = each(BadLogCase.all)
-  with_tool(() => {
-    write_file("bad.log", bad.log)
-    outcome = run_command("--log bad.log --data-bits 4 --check-bits 3")
-    expect outcome.exit_code == 2 and outcome.stdout == ""
-    expect outcome.stderr.starts_with("codefinder: --log: {bad.message}")
-  })
-}
-
-table LogMistake | arguments: Str                             | message: Str {
-  no_sizes       | "-"                                        | "--log needs --data-bits"
-  no_data        | "- --check-bits 3"                         | "--log needs --data-bits"
-  no_codes       | "- --data-bits 5 --check-bits 3"           | "no code has 5 data bits and 3 check bits"
-  secret         | "- --secret b,d,e"                         | "can't go with --secret"
-  leak           | "- --data-bits 4 --check-bits 3 --leak 50" | "can't go with --leak"
-  reads          | "- --data-bits 4 --check-bits 3 --reads 100000" | "--reads"
-  wide_failure   | "- --data-bits 4 --check-bits 3 --failure 1 11" | "the chip has only 4 data bits"
-  no_patterns    | "- --data-bits 4 --check-bits 3 --next 0"  | "--next must be 1 to 100"
-  too_many       | "- --data-bits 4 --check-bits 3 --next 100001" | "--next must be 1 to 100"
-  save           | "- --data-bits 4 --check-bits 3 --save out.log" | "--save"
-  missing        | "gone.log --data-bits 4 --check-bits 3"    | "gone.log"
-}
-
-test "a mistake in a log's options is refused, with exit code 2" with scenarios {
-  mistake = each(LogMistake.all)
-  with_tool(() => {
-    outcome = run_command("--log {mistake.arguments}", input: "5 c\n")
-    expect outcome.exit_code == 2 and outcome.stdout == ""
-    expect outcome.stderr.contains(mistake.message)
   })
 }
 
