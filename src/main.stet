@@ -21,7 +21,7 @@ const program = "codefinder"
 const byte_order_mark = "\u{feff}"
 
 // Each use of the seed has its own stream, so the tests that are chosen know nothing of the code.
-type Stream = code | leaks | tests
+pub type Stream = code | leaks | tests
 
 data Outcome { text: Text, exit_code: u8 }
 data BadLog { message: LogLine }

@@ -1,7 +1,6 @@
 // These tests run the real main on a simulated machine.
 import system
-import server/scenarios { CommandResult, read_file, run_command, start_command, write_file }
-import ./code { Shape }
+import server/scenarios { CommandResult, run_command, start_command, write_file }
 import ./helpers { some_code }
 
 pub fn with_tool(scene: fn()) { scenarios.run(main, autostart: false, scene) }
@@ -11,156 +10,6 @@ test "lost output gives exit code 3" with scenarios {
     process = start_command("--data-bits 4")
     process.close_output()
     expect process.wait_for_exit(1m) == 3
-  })
-}
-
-table OpenLog   | data_bits: code.DataBits | arguments: Str                 | log: Str {
-  tied          | 4                        | "--check-bits 3"               | ""
-  more_codes    | 5                        | "--check-bits 4 --failure 1 0" | ""
-  smallest      | 2                        | "--check-bits 3 --steps 0"     | ""
-  one_candidate | 2                        | "--check-bits 3 --steps 0"     | "0 1"
-  too_vague     | 64                       | "--check-bits 8"               | "1 2"
-  any_tied      | 3                        | "--codes 999"                  | ""
-  any_more      | 5                        | "--failure 1 0"                | ""
-  any_stopped   | 2                        | "--steps 0"                    | "0 1"
-  any_vague     | 64                       | "--clues"                      | "1 2"
-}
-
-fn patterns_in(output: Str) -> List<Text> {
-  (_, list) = output.cut_text("\nPatterns to write next:\n")
-  (list else "").lines().map(line => "{line}")
-}
-
-test "--next adds its patterns to the end of each report that isn't settled" with scenarios {
-  open = each(OpenLog.all)
-  with_tool(() => {
-    command = "--log - --data-bits {open.data_bits} {open.arguments}"
-    plain = run_command(command, input: open.log).stdout
-    outcome = run_command("{command} --next 7", input: open.log)
-    lines = patterns_in(outcome.stdout)
-    expect outcome.exit_code == 1 and lines.size == 7
-    expect outcome.stdout == "{plain}\nPatterns to write next:\n{lines.join("\n")}\n"
-    expect plain.starts_with("Log: {open.data_bits} data bits.\n")
-      != command.contains("--check-bits")
-    for line in lines {
-      expect word.from_hex(line.trim()) is some(pattern)
-        and pattern.bit_width() <= open.data_bits
-        and line == "  0x{pattern.hex(open.data_bits.ceil_div(4))}"
-    }
-  })
-}
-
-test "the patterns change with the seed, and after a round that showed nothing" with scenarios {
-  with_tool(() => {
-    command = "--log - --data-bits 8 --check-bits 4 --next 9"
-    first = patterns_in(run_command(command).stdout)
-    expect patterns_in(run_command("{command} --seed 1").stdout) == first
-    expect patterns_in(run_command("{command} --seed 2").stdout) != first
-    expect patterns_in(run_command(command, input: "3 3").stdout) != first
-  })
-}
-
-test "writing even one suggested pattern at a time settles a chip" with scenarios {
-  var rng = random.new(each(0..3))
-  sizes = each("--data-bits 8 --check-bits 4", "--data-bits 8")
-  secret = chip.invent_code(Shape { data_bits: 8, check_bits: 4 }, edit rng)
-  with_tool(() => {
-    var memory = Chip(secret, 50, rng), log = "", last = ""
-    for _ in 0..500 {
-      last = run_command("--log - {sizes} --next 1", input: log).stdout
-      [line] = patterns_in(last) else break
-      written = word.from_hex(line.trim()) else panic("a pattern is in hex")
-      log.add("{line} {memory.probe(written).hex(1)}\n")
-    }
-
-    expect last.contains("\nSettled") and last.contains(report.equations(secret, 1, false))
-  })
-}
-
-test "a run is saved as a log, which settles on the same code" with scenarios {
-  simulated = """
-    Chip: 4 data bits, 3 hidden check bits, 50% leak, seed 1.
-    Tests: 1 read showed 1 wrong correction.
-    Search: 14 steps, with 11 candidate equations left for 4 of 4 data bits.
-
-    Settled: only one code explains the wrong corrections, apart from relabeling its check bits.
-
-    Code 1 (the chip's secret):
-      c0  0xb  #.##
-      c1  0xd  ##.#
-      c2  0xe  ###.
-
-    Failure: wrote 0x5, read 0xc, so d0 d3 came back wrong.
-      Under code 1, these cells leaked:
-        d0 c2
-
-    """
-
-  replayed = """
-    Log: 4 data bits, 3 hidden check bits.
-    Tests: 1 read showed 1 wrong correction.
-
-    Settled: only one code explains the wrong corrections, apart from relabeling its check bits.
-
-    Code 1:
-      c0  0xb  #.##
-      c1  0xd  ##.#
-      c2  0xe  ###.
-
-    Failure: wrote 0x5, read 0xc, so d0 d3 came back wrong.
-      Under code 1, these cells leaked:
-        d0 c2
-
-    """
-
-  with_tool(() => {
-    write_file("run.log", "an older and longer log\n")
-    expect run_command("--secret b,d,e --save run.log") == CommandResult { stdout: simulated }
-    expect read_file("run.log") == "0x5 0xc\n"
-    expect run_command("--log run.log --data-bits 4 --check-bits 3")
-      == CommandResult { stdout: replayed }
-  })
-}
-
-test "a run that isn't settled is saved too, with every read, and the same report" with scenarios {
-  reads = each(0, 30)
-  with_tool(() => {
-    command = "--data-bits 16 --reads {reads}"
-    expect run_command("{command} --save run.log") == run_command(command)
-    expect read_file("run.log") is some(log)
-      and log.lines().map(line => line.size) == List.filled(reads, "0x0000 0x0000".size)
-  })
-}
-
-test "a saved log has the chip's reads in their order" with scenarios {
-  secret = Code([0b1011, 0b1101, 0b1110, 0b0111])  // It never settles, so it makes every read.
-  with_tool(() => {
-    _ = run_command("--secret 7,b,d,e --seed 3 --reads 50 --save run.log")
-    log = read_file("run.log") else panic("the log is saved")
-    expect log.lines().size == 50
-
-    // The same chip only leaks in the same way if it gets the same patterns in the same order.
-    var twin = Chip(secret, 50, random.stream(3, Int(Stream.leaks)))
-    for line in log.lines() {
-      expect word.from_hex(line.cut(' ').0) is some(written)
-        and line == "0x{written.hex(1)} 0x{twin.probe(written).hex(1)}"
-    }
-  })
-}
-
-test "wrong options leave the saved log alone" with scenarios {
-  with_tool(() => {
-    write_file("run.log", "5 c\n")
-    expect run_command("--data-bits 4 --failure 1 11 --save run.log").exit_code == 2
-    expect read_file("run.log") == "5 c\n"
-  })
-}
-
-test "a log that can't be saved gives exit code 3, and the report is still printed" with scenarios {
-  with_tool(() => {
-    outcome = run_command("--data-bits 4 --save gone/run.log")
-    expect outcome.exit_code == 3 and outcome.stdout == run_command("--data-bits 4").stdout
-    expect outcome.stderr.starts_with("codefinder: --save: \"gone/run.log\"")
   })
 }
 

@@ -1,0 +1,94 @@
+// Saving a simulated run as a log, with --save.
+import random
+import server/scenarios { CommandResult, read_file, run_command, write_file }
+import ../chip { Chip }
+import ../code { Code }
+import ../main { Stream, with_tool }
+import ../word
+
+test "a run is saved as a log, which settles on the same code" with scenarios {
+  simulated = """
+    Chip: 4 data bits, 3 hidden check bits, 50% leak, seed 1.
+    Tests: 1 read showed 1 wrong correction.
+    Search: 14 steps, with 11 candidate equations left for 4 of 4 data bits.
+
+    Settled: only one code explains the wrong corrections, apart from relabeling its check bits.
+
+    Code 1 (the chip's secret):
+      c0  0xb  #.##
+      c1  0xd  ##.#
+      c2  0xe  ###.
+
+    Failure: wrote 0x5, read 0xc, so d0 d3 came back wrong.
+      Under code 1, these cells leaked:
+        d0 c2
+
+    """
+
+  replayed = """
+    Log: 4 data bits, 3 hidden check bits.
+    Tests: 1 read showed 1 wrong correction.
+
+    Settled: only one code explains the wrong corrections, apart from relabeling its check bits.
+
+    Code 1:
+      c0  0xb  #.##
+      c1  0xd  ##.#
+      c2  0xe  ###.
+
+    Failure: wrote 0x5, read 0xc, so d0 d3 came back wrong.
+      Under code 1, these cells leaked:
+        d0 c2
+
+    """
+
+  with_tool(() => {
+    write_file("run.log", "an older and longer log\n")
+    expect run_command("--secret b,d,e --save run.log") == CommandResult { stdout: simulated }
+    expect read_file("run.log") == "0x5 0xc\n"
+    expect run_command("--log run.log --data-bits 4 --check-bits 3")
+      == CommandResult { stdout: replayed }
+  })
+}
+
+test "a run that isn't settled is saved too, with every read, and the same report" with scenarios {
+  reads = each(0, 30)
+  with_tool(() => {
+    command = "--data-bits 16 --reads {reads}"
+    expect run_command("{command} --save run.log") == run_command(command)
+    expect read_file("run.log") is some(log)
+      and log.lines().map(line => line.size) == List.filled(reads, "0x0000 0x0000".size)
+  })
+}
+
+test "a saved log has the chip's reads in their order" with scenarios {
+  secret = Code([0b1011, 0b1101, 0b1110, 0b0111])  // It never settles, so it makes every read.
+  with_tool(() => {
+    _ = run_command("--secret 7,b,d,e --seed 3 --reads 50 --save run.log")
+    log = read_file("run.log") else panic("the log is saved")
+    expect log.lines().size == 50
+
+    // The same chip only leaks in the same way if it gets the same patterns in the same order.
+    var twin = Chip(secret, 50, random.stream(3, Int(Stream.leaks)))
+    for line in log.lines() {
+      expect word.from_hex(line.cut(' ').0) is some(written)
+        and line == "0x{written.hex(1)} 0x{twin.probe(written).hex(1)}"
+    }
+  })
+}
+
+test "wrong options leave the saved log alone" with scenarios {
+  with_tool(() => {
+    write_file("run.log", "5 c\n")
+    expect run_command("--data-bits 4 --failure 1 11 --save run.log").exit_code == 2
+    expect read_file("run.log") == "5 c\n"
+  })
+}
+
+test "a log that can't be saved gives exit code 3, and the report is still printed" with scenarios {
+  with_tool(() => {
+    outcome = run_command("--data-bits 4 --save gone/run.log")
+    expect outcome.exit_code == 3 and outcome.stdout == run_command("--data-bits 4").stdout
+    expect outcome.stderr.starts_with("codefinder: --save: \"gone/run.log\"")
+  })
+}
