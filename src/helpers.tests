@@ -61,3 +61,18 @@ fn equation_of(syndromes: [Int], check: Int) -> Word {
   for position, syndrome in syndromes { equation |= Word((syndrome >> check) & 1) << position }
   equation
 }
+
+// A log that's made of these has line endings of every sort, in every place.
+pub type Piece = a_read | blank | comment | cr | lf | crlf | byte_order_mark
+
+table text_of(piece: Piece) -> Str {
+  :a_read          => "5 c"
+  :blank           => " "
+  :comment         => "#"
+  :cr              => "\r"
+  :lf              => "\n"
+  :crlf            => "\r\n"
+  :byte_order_mark => "\u{feff}"
+}
+
+pub fn log_of(pieces: [Piece]) -> Text { pieces.map(piece => text_of(piece)).join("") }
