@@ -2,14 +2,14 @@
 import server/scenarios { CommandResult, run_command, write_file }
 import ../helpers { Piece, log_of }
 import ../main { with_tool }
+import ./samples
 
 test "a settled code with a check bit to spare gets a warning" with scenarios {
-  log = "31 12\n33 34\n2e 23\n1c 38\n3d 3e\n2 10\n1 9\nc 6\n"
   expected = """
     Log: 6 data bits, 5 hidden check bits.
     Tests: 8 reads showed 8 different wrong corrections.
 
-    Settled: only one code explains the wrong corrections, apart from relabeling its check bits.
+    {samples.settled}
     Warning: a code with fewer check bits explains them too. Make sure that the chip has 5.
 
     Code 1:
@@ -26,7 +26,7 @@ test "a settled code with a check bit to spare gets a warning" with scenarios {
     """
 
   with_tool(() => {
-    expect run_command("--log - --data-bits 6 --check-bits 5", input: log)
+    expect run_command("--log - --data-bits 6 --check-bits 5", input: samples.spare_log_6)
       == CommandResult { stdout: expected }
   })
 }
@@ -40,17 +40,13 @@ test "a settled code that can't give some of the reads gets a warning" with scen
     Wrong corrections:
       wrote 0x5, read 0xc: d3 was flipped
 
-    Settled: only one code explains the wrong corrections, apart from relabeling its check bits.
+    {samples.settled}
     Warning: this code can't give 2 of the reads. The first is on line 4: wrote 0x7, read 0x6.
 
     Code 1:
-      c0  0xb  #.##
-      c1  0xd  ##.#
-      c2  0xe  ###.
+    {samples.hamming_equations}
 
-    Failure: wrote 0x5, read 0xc, so d0 d3 came back wrong.
-      Under code 1, these cells leaked:
-        d0 c2
+    {samples.hamming_failure}
 
     """
 
@@ -76,7 +72,7 @@ test "a log that's cut short gets a warning" with scenarios {
     Log: 8 data bits, 4 hidden check bits.
     Tests: 84 reads showed 16 different wrong corrections.
 
-    Settled: only one code explains the wrong corrections, apart from relabeling its check bits.
+    {samples.settled}
     Warning: this code can't give 4 of the reads. The first is on line 3: wrote 0x46, read 0x40.
     Warning: line 84 has no line ending, so the log may be cut short.
 
@@ -130,8 +126,7 @@ test "a log that no code explains may be cut short too" with scenarios {
     No code with 3 to 8 check bits explains the wrong corrections.
     Warning: line 3 has no line ending, so the log may be cut short.
 
-    Failure: wrote 0x2, read 0x1, so d0 d1 came back wrong.
-      It can't be explained without a code.
+    {samples.clashing_failure}
 
     """
 
@@ -167,13 +162,12 @@ test "wherever a log is cut, its report gains just the warning" (pieces: List<Pi
 }
 
 test "the three warnings come in their order" with scenarios {
-  log = "c7 95\ne7 b\n8f 1c\n9c c8\na1 90\n2d 41\nf2 c4\n25 80\n49 43\n27 d\n15 31\n22 21\n"
-    + "ff fe\n36 34\n1 0"
+  log = "{samples.spare_log_8}ff fe\n36 34\n1 0"
   expected = """
     Log: 8 data bits, 5 hidden check bits.
     Tests: 15 reads showed 12 different wrong corrections.
 
-    Settled: only one code explains the wrong corrections, apart from relabeling its check bits.
+    {samples.settled}
     Warning: a code with fewer check bits explains them too. Make sure that the chip has 5.
     Warning: this code can't give 1 of the reads. The first is on line 14: wrote 0x36, read 0x34.
     Warning: line 15 has no line ending, so the log may be cut short.
@@ -198,7 +192,6 @@ test "the three warnings come in their order" with scenarios {
 }
 
 test "a code that isn't shown may have the equations of every other" with scenarios {
-  log = "c7 95\ne7 b\n8f 1c\n9c c8\na1 90\n2d 41\nf2 c4\n25 80\n49 43\n27 d\n15 31\n22 21\n"
   expected = """
     Log: 8 data bits.
     Tests: 12 reads showed 12 different wrong corrections.
@@ -219,13 +212,13 @@ test "a code that isn't shown may have the equations of every other" with scenar
     """
 
   with_tool(() => {
-    expect run_command("--log - --data-bits 8 --codes 1", input: log)
+    expect run_command("--log - --data-bits 8 --codes 1", input: samples.spare_log_8)
       == CommandResult { exit_code: 1, stdout: expected }
   })
 }
 
 test "the advice to give --check-bits comes after a warning" with scenarios {
-  log = "31 12\n33 34\n2e 23\n1c 38\n3d 3e\n2 10\n1 9\nc 6\n# end"
+  log = "{samples.spare_log_6}# end"
   expected = """
     Log: 6 data bits.
     Tests: 8 reads showed 8 different wrong corrections.

@@ -1,6 +1,7 @@
 // The verdicts on a log whose --check-bits is given.
 import server/scenarios { CommandResult, run_command, write_file }
 import ../main { with_tool }
+import ./samples
 
 test "a log that settles gets no mark of a secret, and no patterns" with scenarios {
   log = "# bank 0, after a long pause\n\n0xFF 0xFF\r\n01\t01   # held\n0x89 0x8C\n89 8c\n"
@@ -11,7 +12,7 @@ test "a log that settles gets no mark of a secret, and no patterns" with scenari
     Log: 8 data bits, 4 hidden check bits.
     Tests: 26 reads showed 23 different wrong corrections.
 
-    Settled: only one code explains the wrong corrections, apart from relabeling its check bits.
+    {samples.settled}
     Warning: line 28 has no line ending, so the log may be cut short.
 
     Code 1:
@@ -121,13 +122,12 @@ test "a log that no code explains gives exit code 4, and no patterns" with scena
 
     No code of this size explains the wrong corrections.
 
-    Failure: wrote 0x2, read 0x1, so d0 d1 came back wrong.
-      It can't be explained without a code.
+    {samples.clashing_failure}
 
     """
 
   with_tool(() => {
-    expect run_command("--log - --data-bits 4 --check-bits 3 --next 3", input: "1 2\n2 1\n")
+    expect run_command("--log - --data-bits 4 --check-bits 3 --next 3", input: samples.clashing_log)
       == CommandResult { exit_code: 4, stdout: expected }
   })
 }

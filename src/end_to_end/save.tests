@@ -5,23 +5,18 @@ import ../chip { Chip }
 import ../code { Code }
 import ../main { Stream, with_tool }
 import ../word
+import ./samples
 
 test "a run is saved as a log, which settles on the same code" with scenarios {
   simulated = """
-    Chip: 4 data bits, 3 hidden check bits, 50% leak, seed 1.
-    Tests: 1 read showed 1 wrong correction.
-    Search: 14 steps, with 11 candidate equations left for 4 of 4 data bits.
+    {samples.hamming_summary}
 
-    Settled: only one code explains the wrong corrections, apart from relabeling its check bits.
+    {samples.settled}
 
     Code 1 (the chip's secret):
-      c0  0xb  #.##
-      c1  0xd  ##.#
-      c2  0xe  ###.
+    {samples.hamming_equations}
 
-    Failure: wrote 0x5, read 0xc, so d0 d3 came back wrong.
-      Under code 1, these cells leaked:
-        d0 c2
+    {samples.hamming_failure}
 
     """
 
@@ -29,16 +24,12 @@ test "a run is saved as a log, which settles on the same code" with scenarios {
     Log: 4 data bits, 3 hidden check bits.
     Tests: 1 read showed 1 wrong correction.
 
-    Settled: only one code explains the wrong corrections, apart from relabeling its check bits.
+    {samples.settled}
 
     Code 1:
-      c0  0xb  #.##
-      c1  0xd  ##.#
-      c2  0xe  ###.
+    {samples.hamming_equations}
 
-    Failure: wrote 0x5, read 0xc, so d0 d3 came back wrong.
-      Under code 1, these cells leaked:
-        d0 c2
+    {samples.hamming_failure}
 
     """
 

@@ -1,26 +1,21 @@
 // Runs on an invented chip.
 import server/scenarios { CommandResult, run_command }
 import ../main { with_tool }
+import ./samples
 
 test "a whole report" with scenarios {
   expected = """
-    Chip: 4 data bits, 3 hidden check bits, 50% leak, seed 1.
-    Tests: 1 read showed 1 wrong correction.
-    Search: 14 steps, with 11 candidate equations left for 4 of 4 data bits.
+    {samples.hamming_summary}
 
     Wrong corrections:
       wrote 0x5, read 0xc: d3 was flipped
 
-    Settled: only one code explains the wrong corrections, apart from relabeling its check bits.
+    {samples.settled}
 
     Code 1 (the chip's secret):
-      c0  0xb  #.##
-      c1  0xd  ##.#
-      c2  0xe  ###.
+    {samples.hamming_equations}
 
-    Failure: wrote 0x5, read 0xc, so d0 d3 came back wrong.
-      Under code 1, these cells leaked:
-        d0 c2
+    {samples.hamming_failure}
 
     """
 

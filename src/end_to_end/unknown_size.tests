@@ -1,6 +1,7 @@
 // The verdicts on a log without --check-bits.
 import server/scenarios { CommandResult, run_command, write_file }
 import ../main { with_tool }
+import ./samples
 
 test "the number of check bits is found from a log" with scenarios {
   log = "# bank 0\n0x83 0x5\n0xe1 0x22\n0xf5 0x59\n0x4c 0x28\n0x5c 0x59\n0x94 0xa0\n"
@@ -9,7 +10,7 @@ test "the number of check bits is found from a log" with scenarios {
     Log: 8 data bits, 4 hidden check bits (found from the log).
     Tests: 13 reads showed 13 different wrong corrections.
 
-    Settled: only one code explains the wrong corrections, apart from relabeling its check bits.
+    {samples.settled}
 
     Code 1:
       c0  0x79  .####..#
@@ -35,7 +36,7 @@ test "the smallest number of check bits is found too" with scenarios {
     Log: 4 data bits, 3 hidden check bits (found from the log).
     Tests: 5 reads showed 5 different wrong corrections.
 
-    Settled: only one code explains the wrong corrections, apart from relabeling its check bits.
+    {samples.settled}
 
     Code 1:
       c0  0x7  .###
@@ -60,7 +61,7 @@ test "a log that a wrong guess can't explain settles without one" with scenarios
     Log: 8 data bits, 5 hidden check bits (found from the log).
     Tests: 13 reads showed 13 different wrong corrections.
 
-    Settled: only one code explains the wrong corrections, apart from relabeling its check bits.
+    {samples.settled}
 
     Code 1:
       c0  0x1a  ...##.#.
@@ -112,7 +113,7 @@ test "--clues, --codes and --failure work without the check bits" with scenarios
       wrote 0x32, read 0x21: d0 was flipped
       wrote 0x3d, read 0x37: d1 was flipped
 
-    Settled: only one code explains the wrong corrections, apart from relabeling its check bits.
+    {samples.settled}
 
     Code 1:
       c0  0x06  ...##.
@@ -146,9 +147,7 @@ test "one code of the fewest check bits settles nothing while larger ones fit" w
     Warning: line 1 has no line ending, so the log may be cut short.
 
     Code 1:
-      c0  0xb  #.##
-      c1  0xd  ##.#
-      c2  0xe  ###.
+    {samples.hamming_equations}
 
     Code 2:
       c0  0x1  ...#
@@ -156,9 +155,7 @@ test "one code of the fewest check bits settles nothing while larger ones fit" w
       c2  0xb  #.##
       c3  0xc  ##..
 
-    Failure: wrote 0x5, read 0xc, so d0 d3 came back wrong.
-      Under code 1, these cells leaked:
-        d0 c2
+    {samples.hamming_failure}
       Under code 2, these cells leaked:
         d0 c0 c3
 
@@ -171,20 +168,18 @@ test "one code of the fewest check bits settles nothing while larger ones fit" w
 }
 
 test "a log that no number of check bits explains gives exit code 4" with scenarios {
-  log = "1 2\n2 1\n"
   expected = """
     Log: 4 data bits.
     Tests: 2 reads showed 2 different wrong corrections.
 
     No code with 3 to 8 check bits explains the wrong corrections.
 
-    Failure: wrote 0x2, read 0x1, so d0 d1 came back wrong.
-      It can't be explained without a code.
+    {samples.clashing_failure}
 
     """
 
   with_tool(() => {
-    expect run_command("--log - --data-bits 4 --next 3", input: log)
+    expect run_command("--log - --data-bits 4 --next 3", input: samples.clashing_log)
       == CommandResult { exit_code: 4, stdout: expected }
   })
 }
