@@ -1,9 +1,7 @@
 import random
-import ./helpers { all_labeled_codes, some_code }
+import ./helpers { all_labeled_codes, small_codes, small_shape, some_code }
 
 const hamming_shape = Shape { data_bits: 4, check_bits: 3 }
-const roomy_shape = Shape { data_bits: 4, check_bits: 4 }
-const roomy_codes = Set.of(all_labeled_codes(roomy_shape).map(equations => equations.sorted()))
 const all_masks = List.filled_by(16, n => Word(n))
 
 fn assemble_within(
@@ -24,8 +22,8 @@ test "the 24 labeled Hamming codes of four data bits count as 4" {
 
 test "it finds each code that the candidates make, once" (dropped: u16) {
   candidates = all_masks.filter(mask => (dropped >> Int(mask)) & 1 == 0)
-  expected = roomy_codes.keys().filter(equations => equations.all(mask => candidates.has(mask)))
-  found = assemble_within(roomy_shape, candidates)
+  expected = small_codes.filter(equations => equations.all(mask => candidates.has(mask)))
+  found = assemble_within(small_shape, candidates)
   expect found.codes.map(code => code.equations) == expected.sorted()
   expect found.ending == :complete
 }

@@ -1,11 +1,7 @@
 import ./chip { Chip, Percent }
-import ./helpers { all_labeled_codes, can_cause, some_code }
+import ./helpers { can_cause, small_codes, small_shape, some_code }
 
 const ample = Budget { reads: 100_000, steps: 10_000_000, codes: 9999 }
-const small_shape = Shape { data_bits: 4, check_bits: 4 }
-
-const small_codes =
-  Set.of(all_labeled_codes(small_shape).map(equations => equations.sorted())).keys()
 
 // Also checks the finder's record against what really passed between it and the chip.
 fn investigate(secret: Code, budget: Budget, seed: Int = 1, leak: Percent = 50) -> Finding {

@@ -2,8 +2,16 @@
 import random
 import ./chip
 import ./clue { Clue }
-import ./code { Code, Fault, Shape }
+import ./code { Code, DataBits, Fault, Shape }
+import ./logbook { Logbook }
 import ./word { Word }
+
+// This shape is small enough to try every code, and large enough to have rivals.
+pub const small_shape = Shape { data_bits: 4, check_bits: 4 }
+
+// The equations of each code of that shape, in the order that a search finds them.
+pub const small_codes =
+  Set.of(all_labeled_codes(small_shape).map(equations => equations.sorted())).keys().sorted()
 
 pub fn all_shapes() -> List<Shape> {
   var shapes = List<Shape>()
@@ -20,6 +28,12 @@ pub fn some_code(edit rng: random.Rng, max_data_bits: Int = 64, max_check_bits: 
     .filter(shape => shape.data_bits <= max_data_bits and shape.check_bits <= max_check_bits)
   shape = shapes[rng.below(shapes.size)]
   chip.invent_code(shape, edit rng)
+}
+
+pub fn book_of(reads: [(Word, Word)], data_bits: DataBits) -> Logbook {
+  var book = Logbook(data_bits)
+  for index, (written, read) in reads { book.add_read(written, read, index + 1) }
+  book
 }
 
 // Lists every set of charged cells. It's only for small codes.

@@ -1,23 +1,13 @@
 import random
 import ./chip { Chip }
 import ./code { Shape }
-import ./helpers { all_labeled_codes, can_cause }
+import ./helpers { book_of, can_cause, small_codes, small_shape }
 import ./word { bit }
 
 const ample_steps = 10_000_000
 const no_room = Limits { candidates: 0, trials: 0 }
-const small_shape = Shape { data_bits: 4, check_bits: 4 }
-
-const small_codes =
-  Set.of(all_labeled_codes(small_shape).map(equations => equations.sorted())).keys().sorted()
 
 type Nibble = Int where 0 <= it < 16
-
-fn book_of(data_bits: code.DataBits, reads: [(Word, Word)]) -> Logbook {
-  var book = Logbook(data_bits)
-  for index, (written, read) in reads { book.add_read(written, read, index + 1) }
-  book
-}
 
 fn random_reads(secret: Code, count: Size, edit rng: random.Rng) -> List<(Word, Word)> {
   var memory = Chip(secret, 50, rng)
@@ -48,7 +38,7 @@ test "whatever the log, it agrees with trying every leak on every code" (
   max_codes: CodeCount,
   steps: u8?,
 ) {
-  book = book_of(small_shape.data_bits, possible_reads(lines))
+  book = book_of(possible_reads(lines), small_shape.data_bits)
   max_steps: Size = if steps is some(few) { 4 * Int(few) } else { ample_steps }
   solution = solve(book, small_shape.check_bits, max_codes, max_steps, usual_limits)
   survivors = small_codes
@@ -71,7 +61,7 @@ test "with no check bits given, it finds the codes of each size in turn, on one 
   max_codes: CodeCount,
   steps: u8?,
 ) {
-  book = book_of(4, possible_reads(lines))
+  book = book_of(possible_reads(lines), 4)
   max_steps: Size = if steps is some(few) { 4 * Int(few) } else { ample_steps }
   solution = solve(book, none, max_codes, max_steps, usual_limits)
   by_size = [3, 4, 5, 6, 7, 8].map(count => solve(book, count, 99_999, ample_steps, usual_limits))
@@ -92,7 +82,7 @@ test "with no check bits given, it finds the codes of each size in turn, on one 
 test "a chip with a check bit to spare isn't mistaken for a smaller one" {
   secret = Code([0b0011, 0b1011, 0b1101, 0b1110])
   var rng = random.new(1)
-  book = book_of(4, random_reads(secret, 3000, edit rng))
+  book = book_of(random_reads(secret, 3000, edit rng), 4)
   expect solve(book, 3, 4, ample_steps, usual_limits).verdict == :only_code
 
   solution = solve(book, none, 99_999, ample_steps, usual_limits)
@@ -100,7 +90,7 @@ test "a chip with a check bit to spare isn't mistaken for a smaller one" {
 }
 
 test "a code isn't the only one until the steps have reached the last size" {
-  book = book_of(4, [(0xc, 0x1), (0xb, 0xd), (0x2, 0xa), (0x9, 0xa), (0x5, 0x3)])
+  book = book_of([(0xc, 0x1), (0xb, 0xd), (0x2, 0xa), (0x9, 0xa), (0x5, 0x3)], data_bits: 4)
   whole = solve(book, none, 4, ample_steps, usual_limits)
   expect whole.verdict == :only_code and solve(book, none, 4, whole.steps, usual_limits) == whole
 
@@ -118,7 +108,7 @@ test "enough random patterns give away the code of a narrow chip" {
   (data_bits, check_bits) = each((4, 3), (8, 4), (16, 5), (24, 6))
   var rng = random.new(1)
   secret = chip.invent_code(Shape { data_bits, check_bits }, edit rng)
-  book = book_of(data_bits, random_reads(secret, 3000, edit rng))
+  book = book_of(random_reads(secret, 3000, edit rng), data_bits)
   solution = solve(book, check_bits, 4, ample_steps, usual_limits)
   expect solution.verdict == :only_code and solution.codes == [secret]
 }
@@ -133,7 +123,7 @@ test "the sieve holds as many candidates as its limit, and no more" {
 }
 
 test "the sieve makes as many trials as its limit, and no more" {
-  book = book_of(17, [(1, bit(16))])
+  book = book_of([(1, bit(16))], data_bits: 17)
   expect solve(book, 5, 4, 0, Limits { ..usual_limits, trials: 1 << 17 }).verdict == :out_of_steps
   expect solve(book, 5, 4, 0, Limits { ..usual_limits, trials: (1 << 17) - 1 }).verdict
     == :too_vague
@@ -142,7 +132,7 @@ test "the sieve makes as many trials as its limit, and no more" {
 test "clues that follow from others get a second try, which only counts if it gets through" {
   // The first three imply the others, and each halves the masks that are even on 0b111.
   reads = [0, 1, 2, 3, 4].map(kept => (Word(0b111), bit(16) | Word(kept)))
-  book = book_of(17, reads)
+  book = book_of(reads, 17)
   needed = (1 << 17) + (3 << 15) + (5 << 14)
   enough = solve(book, 5, 4, 0, Limits { ..usual_limits, trials: needed })
   expect enough.verdict == :out_of_steps
@@ -151,13 +141,13 @@ test "clues that follow from others get a second try, which only counts if it ge
   expect solve(book, 5, 4, 0, Limits { ..usual_limits, trials: needed - 1 }).verdict == :too_vague
 
   // With one more data bit, the second try meets the other limit, and the first one is reported.
-  wider = book_of(18, reads)
+  wider = book_of(reads, 18)
   stopped = solve(wider, 5, 4, 0, Limits { candidates: 1 << 17, trials: needed })
   expect stopped.verdict == :too_vague and stopped.sieve.clues.size == 3
 }
 
 test "no limit stops the sieve at 16 data bits" {
-  book = book_of(16, [(1, bit(15))])
+  book = book_of([(1, bit(15))], data_bits: 16)
   expect solve(book, 5, 4, 0, no_room).verdict == :out_of_steps
 }
 
@@ -171,8 +161,8 @@ test "the order and repetition of the reads change nothing, even at the limit of
   var verdicts = Set<Verdict>()
   for trials in 0..2_000_000 by 100_000 {
     limits = Limits { ..usual_limits, trials }
-    solution = solve(book_of(18, reads), 5, 4, 100_000, limits)
-    expect solve(book_of(18, mixed), 5, 4, 100_000, limits) == solution
+    solution = solve(book_of(reads, 18), 5, 4, 100_000, limits)
+    expect solve(book_of(mixed, 18), 5, 4, 100_000, limits) == solution
     verdicts.add(solution.verdict)
   }
 
