@@ -253,3 +253,28 @@ test "the advice to give --check-bits comes after a warning" with scenarios {
       == CommandResult { exit_code: 1, stdout: expected }
   })
 }
+
+test "a warning's line number counts blank lines, in a log with a mark and CRLF" with scenarios {
+  log = "\u{feff}# bank 1\r\nc 1\r\n\r\nB D # weak\r\n0X2\t0xA\r\n9 a\r\n5 3\r\n3 2\r\n3 2\r\n"
+  expected = """
+    Log: 4 data bits, 3 hidden check bits (found from the log).
+    Tests: 7 reads showed 5 different wrong corrections.
+
+    {samples.settled}
+    Warning: this code can't give 2 of the reads. The first is on line 8: wrote 0x3, read 0x2.
+
+    Code 1:
+      c0  0x7  .###
+      c1  0xb  #.##
+      c2  0xe  ###.
+
+    Failure: wrote 0x0, read 0x1, so d0 came back wrong.
+      Under code 1, no leak could cause it.
+
+    """
+
+  with_tool(() => {
+    expect run_command("--log - --data-bits 4 --failure 0 1", input: log)
+      == CommandResult { stdout: expected }
+  })
+}

@@ -162,13 +162,21 @@ test "a log that says too little still has all its wrong corrections reported" w
     Not settled: the log says too little to search. No code was found yet.
     Warning: line 1 has no line ending, so the log may be cut short.
 
-    Failure: wrote 0x80000000, read 0x80000001, so d0 came back wrong.
-      It can't be explained without a code.
+    {samples.vague_failure}
 
     """
 
   with_tool(() => {
-    expect run_command("--log - --data-bits 32 --check-bits 6 --clues", input: "80000000 80000001")
+    expect run_command("--log - --data-bits 32 --check-bits 6 --clues", input: samples.vague_read)
       == CommandResult { exit_code: 1, stdout: expected }
+  })
+}
+
+test "if --log is given twice, only the last is read" with scenarios {
+  with_tool(() => {
+    write_file("x.log", samples.clashing_log)
+    write_file("y.log", "5 c\n")
+    expect run_command("--log x.log --log y.log --data-bits 4 --check-bits 3")
+      == CommandResult { stdout: samples.hamming_log_report }
   })
 }

@@ -1,11 +1,12 @@
 // The patterns that --next suggests.
 import random
-import server/scenarios { run_command }
+import server/scenarios { CommandResult, run_command }
 import ../chip { Chip }
 import ../code { Shape }
 import ../main { with_tool }
 import ../report
 import ../word
+import ./samples
 
 table OpenLog   | data_bits: code.DataBits | arguments: Str                 | log: Str {
   tied          | 4                        | "--check-bits 3"               | ""
@@ -67,5 +68,61 @@ test "writing even one suggested pattern at a time settles a chip" with scenario
     }
 
     expect last.contains("\nSettled") and last.contains(report.equations(secret, 1, false))
+  })
+}
+
+test "a log that says too little gets patterns for the data bits that were reached" with scenarios {
+  expected = """
+    Log: 32 data bits.
+    Tests: 1 read showed 1 wrong correction.
+    Search: 0 steps, with 16,777,215 candidate equations left for 24 of 32 data bits.
+
+    Not settled: the log says too little to search. No code was found yet.
+
+    {samples.vague_failure}
+
+    Patterns to write next:
+      0x000464d8
+      0x00729042
+
+    """
+
+  with_tool(() => {
+    expect run_command("--log - --data-bits 32 --next 2", input: "{samples.vague_read}\n")
+      == CommandResult { exit_code: 1, stdout: expected }
+  })
+}
+
+test "patterns are still offered after the advice to give --check-bits" with scenarios {
+  expected = """
+    Log: 6 data bits.
+    Tests: 8 reads showed 8 different wrong corrections.
+
+    Not settled: more codes than are shown explain the wrong corrections.
+    Every code is part of one with 5 check bits. If the chip has 5, more reads won't help: give --check-bits 5.
+
+    Code 1:
+      c0  0x0b  ..#.##
+      c1  0x1f  .#####
+      c2  0x25  #..#.#
+      c3  0x36  ##.##.
+
+    Failure: wrote 0x0c, read 0x06, so d1 d3 came back wrong.
+      Under code 1, these cells leaked:
+        d3 c3
+
+    Patterns to write next:
+      0x1c
+      0x2b
+      0x39
+      0x0d
+
+    """
+
+  with_tool(() => {
+    expect run_command(
+      "--log - --data-bits 6 --codes 1 --next 4 --seed 2",
+      input: samples.spare_log_6,
+    ) == CommandResult { exit_code: 1, stdout: expected }
   })
 }

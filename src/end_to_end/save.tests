@@ -20,25 +20,12 @@ test "a run is saved as a log, which settles on the same code" with scenarios {
 
     """
 
-  replayed = """
-    Log: 4 data bits, 3 hidden check bits.
-    Tests: 1 read showed 1 wrong correction.
-
-    {samples.settled}
-
-    Code 1:
-    {samples.hamming_equations}
-
-    {samples.hamming_failure}
-
-    """
-
   with_tool(() => {
     write_file("run.log", "an older and longer log\n")
     expect run_command("--secret b,d,e --save run.log") == CommandResult { stdout: simulated }
     expect read_file("run.log") == "0x5 0xc\n"
     expect run_command("--log run.log --data-bits 4 --check-bits 3")
-      == CommandResult { stdout: replayed }
+      == CommandResult { stdout: samples.hamming_log_report }
   })
 }
 
@@ -81,5 +68,45 @@ test "a log that can't be saved gives exit code 3, and the report is still print
     outcome = run_command("--data-bits 4 --save gone/run.log")
     expect outcome.exit_code == 3 and outcome.stdout == run_command("--data-bits 4").stdout
     expect outcome.stderr.starts_with("codefinder: --save: \"gone/run.log\"")
+  })
+}
+
+test "the report of a run that can't be saved has every section" with scenarios {
+  expected = """
+    Chip: 6 data bits, 4 hidden check bits, 30% leak, seed 4.
+    Tests: 240 reads showed 11 different wrong corrections.
+    Search: 75 steps, with 6 candidate equations left for 6 of 6 data bits.
+
+    Wrong corrections:
+      wrote 0x3b, read 0x0e: d2 was flipped
+      wrote 0x02, read 0x03: d0 was flipped
+      wrote 0x0d, read 0x14: d4 was flipped
+      wrote 0x1a, read 0x19: d0 was flipped
+      wrote 0x16, read 0x18: d3 was flipped
+      wrote 0x2d, read 0x34: d4 was flipped
+      wrote 0x1e, read 0x07: d0 was flipped
+      wrote 0x16, read 0x0e: d3 was flipped
+      wrote 0x13, read 0x31: d5 was flipped
+      wrote 0x2a, read 0x3a: d4 was flipped
+      wrote 0x38, read 0x09: d0 was flipped
+
+    {samples.settled}
+
+    Code 1 (the chip's secret):
+      c0  0x17  .#.###
+      c1  0x26  #..##.
+      c2  0x2b  #.#.##
+      c3  0x3a  ###.#.
+
+    Failure: wrote 0x38, read 0x09, so d0 d4 d5 came back wrong.
+      Under code 1, these cells leaked:
+        d4 d5 c1
+
+    """
+
+  with_tool(() => {
+    outcome = run_command("--data-bits 6 --leak 30 --seed 4 --clues --save gone/run.log")
+    expect outcome.exit_code == 3 and outcome.stdout == expected
+    expect outcome.stderr.contains("--save")
   })
 }

@@ -68,18 +68,59 @@ test "a code that was found is still shown if the next search runs out of steps"
   })
 }
 
-test "a given failure is explained under each surviving code" with scenarios {
+test "if the reads and the steps both run out, both are named" with scenarios {
+  expected = """
+    Chip: 4 data bits, 3 hidden check bits, 50% leak, seed 1.
+    Tests: 0 reads showed 0 different wrong corrections.
+    Search: 0 steps, with 15 candidate equations left for 4 of 4 data bits.
+
+    Not settled: the budget of 0 reads and 5 steps ran out. No code was found yet.
+
+    """
+
   with_tool(() => {
-    lines =
-      run_command("--secret b,d,e --reads 0 --failure 8 9").stdout.lines().map(line => "{line}")
-    expect lines.last_items(6) == [
-      "Failure: wrote 0x8, read 0x9, so d0 came back wrong.",
-      "  Under code 1, no leak could cause it.",
-      "  Under code 2, no leak could cause it.",
-      "  Under code 3, no leak could cause it.",
-      "  Under code 4, these cells leaked:",
-      "    c0 c1",
-    ]
-    expect lines.filter(line => line.contains("secret")) == ["Code 4 (the chip's secret):"]
+    expect run_command("--secret b,d,e --reads 0 --steps 5")
+      == CommandResult { exit_code: 1, stdout: expected }
+  })
+}
+
+test "a given failure is explained under each surviving code" with scenarios {
+  expected = """
+    Chip: 4 data bits, 3 hidden check bits, 50% leak, seed 1.
+    Tests: 0 reads showed 0 different wrong corrections.
+    Search: 24 steps, with 15 candidate equations left for 4 of 4 data bits.
+
+    Not settled: the budget of 0 reads ran out. Exactly 4 codes explain the wrong corrections.
+
+    Code 1:
+      c0  0x7  .###
+      c1  0xb  #.##
+      c2  0xd  ##.#
+
+    Code 2:
+      c0  0x7  .###
+      c1  0xb  #.##
+      c2  0xe  ###.
+
+    Code 3:
+      c0  0x7  .###
+      c1  0xd  ##.#
+      c2  0xe  ###.
+
+    Code 4 (the chip's secret):
+    {samples.hamming_equations}
+
+    Failure: wrote 0x8, read 0x9, so d0 came back wrong.
+      Under code 1, no leak could cause it.
+      Under code 2, no leak could cause it.
+      Under code 3, no leak could cause it.
+      Under code 4, these cells leaked:
+        c0 c1
+
+    """
+
+  with_tool(() => {
+    expect run_command("--secret b,d,e --reads 0 --failure 8 9")
+      == CommandResult { exit_code: 1, stdout: expected }
   })
 }

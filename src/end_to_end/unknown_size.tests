@@ -191,3 +191,25 @@ test "--help says that the check bits may be left out" with scenarios {
       .any(line => line.contains("--check-bits") and line.contains("may be left out"))
   })
 }
+
+test "a code isn't called the only one if the steps stop the larger sizes" with scenarios {
+  expected = """
+    Log: 4 data bits.
+    Tests: 1 read showed 1 wrong correction.
+    Search: 40 steps, with 11 candidate equations left for 4 of 4 data bits.
+
+    Not settled: the budget of 40 steps ran out. Other codes may explain the wrong corrections too.
+    Warning: line 1 has no line ending, so the log may be cut short.
+
+    Code 1:
+    {samples.hamming_equations}
+
+    {samples.hamming_failure}
+
+    """
+
+  with_tool(() => {
+    expect run_command("--log - --data-bits 4 --steps 40", input: "5 c")
+      == CommandResult { exit_code: 1, stdout: expected }
+  })
+}
