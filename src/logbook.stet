@@ -1,9 +1,7 @@
-// A tester's log, which has a line such as "0x5 0xc" for each word written and the word read back.
+// What the reads in a tester's log add up to. log_file.stet has the log's format.
 import ./clue { Clue, observe }
 import ./code { Code, DataBits }
 import ./word { Word }
-
-const blanks = ascii_set(" \t")
 
 // A read that's wrong, but is no clue, since no 0 came back as a 1.
 pub data Loss { written: Word, read: Word, line_number: Size } where read & ~written == 0
@@ -18,24 +16,12 @@ pub type Logbook {
 }
   claim every clue in @clues { clue.width() <= @data_bits }
 
-pub table BadLine | message: LogLine {
-  malformed       | "expected the word written and the word read, in hex of up to 64 bits"
+pub table BadRead | message: LogLine {
   too_wide        | "a word is wider than the chip"
   several_flips   | "two or more 0s came back as 1s, and a decoder only flips one bit"
 }
 
 pub fn Logbook.new(data_bits: DataBits) -> Logbook { Logbook { data_bits } }
-
-// The line comes without its LF or CRLF.
-pub fn Logbook.add_line(edit self, line: [u8], line_number: Size) {
-  (content, _) = line.cut('#')
-  (written, rest) = first_field(content)
-  if written.is_empty() { return }
-  (read, extra) = first_field(rest)
-  if not extra.is_empty() { fail BadLine.malformed }
-
-  @add_read(parse_word(written), parse_word(read), line_number)
-}
 
 pub fn Logbook.add_read(edit self, written: Word, read: Word, line_number: Size) {
   claim fails
@@ -55,8 +41,8 @@ pub fn Logbook.add_read(edit self, written: Word, read: Word, line_number: Size)
     @losses == old @losses
   }
 
-  if (written | read).bit_width() > @data_bits { fail BadLine.too_wide }
-  if (read & ~written).count_ones() > 1 { fail BadLine.several_flips }
+  if (written | read).bit_width() > @data_bits { fail BadRead.too_wide }
+  if (read & ~written).count_ones() > 1 { fail BadRead.several_flips }
 
   @reads += 1
   if observe(written, read) is some(clue) {
@@ -72,13 +58,3 @@ pub fn Logbook.impossible_losses(self, code: Code) -> List<Loss> {
 
   @losses.filter(loss => not code.can_lose(loss.written, loss.read))
 }
-
-// Returns the field and what follows it, each without the blanks before it. A list of all the
-// fields could take many times the memory of the line.
-fn first_field(text: [u8]) -> ([u8], [u8]) {
-  rest = text[text.skip(0, blanks)..]
-  end = rest.find_in(blanks) else rest.size
-  (rest[..end], rest[rest.skip(end, blanks)..])
-}
-
-fn parse_word(field: [u8]) -> Word { word.from_hex(field) else fail BadLine.malformed }

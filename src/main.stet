@@ -7,10 +7,10 @@ import io
 import random
 import ./chip { Chip }
 import ./clue { Clue }
-import ./code { Code, DataBits }
+import ./code { Code }
 import ./diagnosis { Failure }
 import ./finder { Finding }
-import ./logbook { BadLine, Logbook }
+import ./log_file { BadLog }
 import ./options { Invalid, Options }
 import ./planner
 import ./report
@@ -18,13 +18,11 @@ import ./solver
 import ./word { Word }
 
 const program = "codefinder"
-const byte_order_mark = "\u{feff}"
 
 // Each use of the seed has its own stream, so the tests that are chosen know nothing of the code.
 pub type Stream = code | leaks | tests
 
 data Outcome { text: Text, exit_code: u8 }
-data BadLog { message: LogLine }
 
 fn run(given: Options) -> Outcome {
   if given.log is some(log) { run_on_log(log.path(), given) } else { run_simulation(given) }
@@ -57,7 +55,7 @@ fn run_simulation(given: Options) -> Outcome {
 
   var exit_code: u8 = if finding.verdict is :only_code { 0 } else { 1 }
   if given.save is some(file) {
-    save_log(file.path(), history, data_bits) catch e {
+    log_file.save(file.path(), history, data_bits) catch e {
       exit_code = io.report(3, "codefinder: --save: {e}")
     }
   }
@@ -65,16 +63,11 @@ fn run_simulation(given: Options) -> Outcome {
   Outcome { text: sections.join("\n"), exit_code }
 }
 
-fn save_log(file: Path, history: [(Word, Word)], data_bits: DataBits) {
-  io.save_or_print(file, add => {
-    for (written, read) in history { add("{report.log_line(written, read, data_bits)}\n") }
-  })
-}
-
 fn run_on_log(file: Path?, given: Options) -> Outcome {
   data_bits = given.shape().data_bits  // This refuses a size that has no code.
   given_failure = given.given_failure(data_bits)
-  (book, unended_line) = read_log(file, data_bits)
+  log = log_file.load(file, data_bits)
+  book = log.book
 
   solution = solver.solve(book, given.check_bits, given.codes, given.steps, solver.usual_limits)
 
@@ -82,7 +75,7 @@ fn run_on_log(file: Path?, given: Options) -> Outcome {
   var sections: List<Text> = [heading + report.log_summary(book, solution)]
   if given.clues { sections.push(report.clue_list(book.clues, data_bits)) }
   verdict = report.log_verdict(solution, given.check_bits, given.steps)
-  sections.push(verdict + report.log_caveats(book, unended_line, solution, given.check_bits))
+  sections.push(verdict + report.log_caveats(book, log.unended_line, solution, given.check_bits))
   for index, code in solution.codes {
     sections.push(report.equations(code, index + 1, is_secret: false))
   }
@@ -101,47 +94,6 @@ fn run_on_log(file: Path?, given: Options) -> Outcome {
   }
 
   Outcome { text: sections.join("\n"), exit_code: solution.verdict.exit_code }
-}
-
-// Reads standard input if there's no file. Also returns the number of a last line that has no LF.
-fn read_log(file: Path?, data_bits: DataBits) -> (Logbook, Size?) {
-  var book = Logbook(data_bits), line_number = 0
-  ends_in_lf = for_each_line(file, line => {
-    line_number += 1
-    book.add_line(line, line_number)
-  }) catch e {
-    match e {
-      BadLine(problem) => fail BadLog { message: "line {line_number}: {problem.message}" }
-      io.Error(reason) => fail BadLog { message: "{reason}" }
-    }
-  }
-
-  (book, if ends_in_lf { none } else { line_number })
-}
-
-// This is io's `each_line`, except that it returns false if the last line has no LF.
-fn for_each_line<E>(file: Path?, handle: fn([u8]) fails E) -> Bool {
-  var input = io.reader_or_stdin(file)
-  if input.fill(1) == 0 { return true }
-  _ = input.fill(byte_order_mark.size)
-  if input.buffered().starts_with(byte_order_mark) { input.skip(byte_order_mark.size) }
-
-  var searched = 0  // A long line isn't searched again each time that more of it comes.
-  loop {
-    if input.buffered()[searched..].find('\n') is some(offset) {
-      line = input.buffered()[..searched + offset]
-      handle(line.strip_suffix("\r") else line)
-      input.skip(searched + offset + 1)
-      if input.fill(1) == 0 { return true }
-      searched = 0
-    } else {
-      searched = input.buffered().size
-      if input.fill(searched + 1) == searched {
-        handle(input.buffered())
-        return false
-      }
-    }
-  }
 }
 
 // Sets the finder to work on a chip with this secret. With --save, each word that's written goes in

@@ -6,7 +6,7 @@ import ./finder { Budget, Finding }
 import ./logbook { Logbook }
 import ./sieve { Sieve }
 import ./solver { Solution }
-import ./word { Word }
+import ./word { Word, to_hex }
 
 const settled =
   "Settled: only one code explains the wrong corrections, apart from relabeling its check bits.\n"
@@ -144,7 +144,7 @@ pub fn equations(code: Code, number: Int, is_secret: Bool) -> Text {
   var text = "Code {number}{if is_secret { " (the chip's secret)" } else { "" }}:\n"
   for check, equation in code.equations {
     row = equation.to_radix(2, data_bits).replace("0", ".").replace("1", "#")
-    text.add("  c{check}  {hex(equation, data_bits)}  {row}\n")
+    text.add("  c{check}  {to_hex(equation, data_bits)}  {row}\n")
   }
 
   text
@@ -171,13 +171,8 @@ pub fn explanations(failure: Failure, codes: [Code], data_bits: DataBits) -> Tex
 
 pub fn pattern_list(patterns: [Word], data_bits: DataBits) -> Text {
   var text = "Patterns to write next:\n"
-  for pattern in patterns { text.add("  {hex(pattern, data_bits)}\n") }
+  for pattern in patterns { text.add("  {to_hex(pattern, data_bits)}\n") }
   text
-}
-
-// A line of a log, as --save writes it.
-pub fn log_line(written: Word, read: Word, data_bits: DataBits) -> Text {
-  "{hex(written, data_bits)} {hex(read, data_bits)}"
 }
 
 fn fault_text(fault: Fault) -> Text {
@@ -194,7 +189,5 @@ fn cell_names(prefix: Str, cells: u64) -> List<Text> {
 }
 
 fn exchange(written: Word, read: Word, data_bits: DataBits) -> Text {
-  "wrote {hex(written, data_bits)}, read {hex(read, data_bits)}"
+  "wrote {to_hex(written, data_bits)}, read {to_hex(read, data_bits)}"
 }
-
-fn hex(mask: Word, data_bits: DataBits) -> Text { "0x{mask.hex(data_bits.ceil_div(4))}" }

@@ -22,6 +22,9 @@ pub fn from_hex(text: [u8]) -> Word? {
   digits.parse_digits_u64(16)
 }
 
+// Every word of that width gets the same number of digits.
+pub fn to_hex(bits: Word, width: Width) -> Text { "0x{bits.hex(width.ceil_div(4))}" }
+
 // The masks are in rising order, and so none is there twice.
 pub spec fn is_rising(masks: [Word]) -> Bool {
   every j in 0..masks.size {

@@ -1,56 +1,0 @@
-fn book_of_lines(lines: [Str], data_bits: code.DataBits = 8) -> Logbook {
-  var book = Logbook(data_bits)
-  for index, line in lines { book.add_line(line, index + 1) }
-  book
-}
-
-test "a read can be written in several ways" {
-  line = each("5 c", "0x5 0xc", "0X05\t0xC", " \t5  \t c\t ", "5 c#", "5 00000000000000000c # 1 2")
-  book = book_of_lines([line])
-  expect book.reads == 1 and book.clues.keys() == [Clue { written: 0x5, read: 0xc }]
-}
-
-test "a blank line or a comment is no read" {
-  expect book_of_lines(["", " \t", "#", "  # 5 c"]).reads == 0
-}
-
-test "a comment may hold any bytes" (comment: List<u8>) {
-  var book = book_of_lines([])
-  book.add_line(concat(["5 c #", comment]), 1)
-  expect book == book_of_lines(["5 c"])
-}
-
-test "every read is counted, and each wrong correction is kept once, in its first place" {
-  book = book_of_lines(["5 c", "ff ff", "1 2", "7 1", "05 0C"])
-  expect book.reads == 5
-  expect book.clues.keys() == [Clue { written: 0x5, read: 0xc }, Clue { written: 0x1, read: 0x2 }]
-}
-
-test "each loss is kept with its line, even if it's a repeat" {
-  expect book_of_lines(["5 c", "", "7 1", "ff ff", "07 01"]).losses == [
-    Loss { written: 0x7, read: 0x1, line_number: 3 },
-    Loss { written: 0x7, read: 0x1, line_number: 5 },
-  ]
-}
-
-test "a malformed line is refused" {
-  line =
-    each("5", "5 # c", "5 c 1", "5 zz", "5,c", "0x c", "0x0x5 c", "-5 c", "+5 c", "5\rc", "5 é")
-  expect book_of_lines([line]) fails :malformed
-}
-
-test "a word can be as wide as the chip, and no wider" {
-  expect book_of_lines(["1f 1f"], data_bits: 5).reads == 1
-  expect book_of_lines([each("20 0", "0 20", "20 20")], data_bits: 5) fails :too_wide
-  expect book_of_lines(["7fffffffffffffff ffffffffffffffff"], data_bits: 64).clues.size == 1
-  expect book_of_lines(["10000000000000000 0"], data_bits: 64) fails :malformed
-}
-
-test "no read turns two 0s into 1s" {
-  expect book_of_lines([each("1 6", "0 3", "1 ff")]) fails :several_flips
-}
-
-test "any line is either taken or refused, and a refusal changes nothing" (line: List<u8>) {
-  var book = book_of_lines([])
-  book.add_line(line, 1) catch _ { expect book == book_of_lines([]) }
-}
