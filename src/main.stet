@@ -64,7 +64,7 @@ fn run_simulation(given: Options) -> Outcome {
 }
 
 fn run_on_log(file: Path?, given: Options) -> Outcome {
-  data_bits = given.shape().data_bits  // This refuses a size that has no code.
+  data_bits = given.checked_data_bits()
   given_failure = given.given_failure(data_bits)
   log = log_file.load(file, data_bits)
   book = log.book

@@ -59,18 +59,19 @@ pub fn Options.secret_code(self, edit rng: random.Rng) -> Code {
     return Code(given.masks) catch flaw { fail Invalid { message: "--secret: {flaw.message}" } }
   }
 
-  chip.invent_code(@shape(), edit rng)
+  data_bits = @checked_data_bits()
+  check_bits = @check_bits else fewest_check_bits(data_bits)
+  chip.invent_code(Shape { data_bits, check_bits }, edit rng)
 }
 
-// The size of a chip whose --secret isn't given.
-pub fn Options.shape(self) -> Shape {
+// The data bits of a chip whose --secret isn't given. Refuses a --check-bits that leaves no code.
+pub fn Options.checked_data_bits(self) -> DataBits {
   data_bits = @data_bits else default_data_bits
-  shape = Shape { data_bits, check_bits: @check_bits else fewest_check_bits(data_bits) }
-  if not shape.has_codes() {
-    fail Invalid { message: "no code has {data_bits} data bits and {shape.check_bits} check bits" }
+  if @check_bits is some(check_bits) and not Shape { data_bits, check_bits }.has_codes() {
+    fail Invalid { message: "no code has {data_bits} data bits and {check_bits} check bits" }
   }
 
-  shape
+  data_bits
 }
 
 pub fn Options.given_failure(self, data_bits: DataBits) -> Failure? {
