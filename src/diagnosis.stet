@@ -1,8 +1,14 @@
 // Works back from what a tester saw to the cells that leaked.
+import ./clue { Clue }
 import ./code { Code, Fault }
 import ./word { Word, bit }
 
 pub data Failure { written: Word, read: Word }
+
+// A report explains the failure that was given, or else the last wrong correction.
+pub fn failure_to_explain(given: Failure?, clues: Set<Clue>) -> Failure? {
+  given else clues.keys().last().map(clue => Failure { written: clue.written, read: clue.read })
+}
 
 // Lists every set of leaks that gives the failure under this code, those with fewest cells first.
 pub fn raw_faults(code: Code, failure: Failure) -> List<Fault> {

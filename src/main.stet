@@ -6,15 +6,14 @@ import cli
 import io
 import random
 import ./chip { Chip }
-import ./clue { Clue }
+import ./clue
 import ./code { Code }
-import ./diagnosis { Failure }
 import ./finder { Finding }
 import ./log_file { BadLog }
 import ./options { Invalid, Options }
 import ./planner
-import ./report
-import ./solver
+import ./report { Sections }
+import ./solver { Solution }
 import ./word { Word }
 
 const program = "codefinder"
@@ -31,26 +30,21 @@ fn run(given: Options) -> Outcome {
 fn run_simulation(given: Options) -> Outcome {
   var code_rng = random.stream(given.seed, Int(Stream.code))
   secret = given.secret_code(edit code_rng)
-  shape = secret.shape()
-  data_bits = shape.data_bits
+  data_bits = secret.shape().data_bits
   given_failure = given.given_failure(data_bits)
 
   var history = List<(Word, Word)>()
   finding = investigate(secret, given, edit history)
 
-  heading = "Chip: {report.chip_size(shape)}, {given.leak_percent()}% leak, seed {given.seed}.\n"
-  var sections: List<Text> = [heading + report.summary(finding, data_bits)]
-  if given.clues {
-    sections.push(report.clue_list(finding.sieve.clues, data_bits))
-  }
-
-  sections.push(report.verdict(finding, given.budget()))
-  for index, code in finding.codes {
-    sections.push(report.equations(code, index + 1, code == secret))
-  }
-
-  if (given_failure else last_wrong_correction(finding.sieve.clues)) is some(failure) {
-    sections.push(report.explanations(failure, finding.codes, data_bits))
+  sections = Sections {
+    data_bits,
+    summary: report.simulation_summary(finding, secret.shape(), given.leak_percent(), given.seed),
+    clues: finding.sieve.clues,
+    lists_clues: given.clues,
+    verdict: report.simulation_verdict(finding, given.budget()),
+    codes: finding.codes,
+    secret,
+    given_failure,
   }
 
   var exit_code: u8 = if finding.verdict is :only_code { 0 } else { 1 }
@@ -60,7 +54,7 @@ fn run_simulation(given: Options) -> Outcome {
     }
   }
 
-  Outcome { text: sections.join("\n"), exit_code }
+  Outcome { text: sections.text(), exit_code }
 }
 
 fn run_on_log(file: Path?, given: Options) -> Outcome {
@@ -70,30 +64,30 @@ fn run_on_log(file: Path?, given: Options) -> Outcome {
   book = log.book
 
   solution = solver.solve(book, given.check_bits, given.codes, given.steps, solver.usual_limits)
-
-  heading = report.log_heading(data_bits, given.check_bits, solution)
-  var sections: List<Text> = [heading + report.log_summary(book, solution)]
-  if given.clues { sections.push(report.clue_list(book.clues, data_bits)) }
-  verdict = report.log_verdict(solution, given.check_bits, given.steps)
-  sections.push(verdict + report.log_caveats(book, log.unended_line, solution, given.check_bits))
-  for index, code in solution.codes {
-    sections.push(report.equations(code, index + 1, is_secret: false))
+  sections = Sections {
+    data_bits,
+    summary: report.log_summary(book, solution, given.check_bits),
+    clues: book.clues,
+    lists_clues: given.clues,
+    verdict: report.log_verdict(solution, given.check_bits, given.steps)
+      + report.log_caveats(book, log.unended_line, solution, given.check_bits),
+    codes: solution.codes,
+    given_failure,
+    patterns: next_patterns(solution, book.reads, given),
   }
 
-  if (given_failure else last_wrong_correction(book.clues)) is some(failure) {
-    sections.push(report.explanations(failure, solution.codes, data_bits))
-  }
+  Outcome { text: sections.text(), exit_code: solution.verdict.exit_code }
+}
 
-  if given.next is some(count) and solution.verdict.is_open {
-    // A round may show nothing new, and its patterns mustn't then come back for ever.
-    var rng = random.stream(given.seed, Int(Stream.tests) + book.reads)
-    check_bits = given.check_bits else code.max_check_bits
-    patterns =
-      List.filled_by(count, _ => planner.next_pattern(solution.sieve, check_bits, edit rng))
-    sections.push(report.pattern_list(patterns, data_bits))
-  }
+// There are none without --next, or if more reads can't change the verdict.
+fn next_patterns(solution: Solution, reads: Size, given: Options) -> List<Word> {
+  count = given.next else return []
+  if not solution.verdict.is_open { return [] }
 
-  Outcome { text: sections.join("\n"), exit_code: solution.verdict.exit_code }
+  // A round may show nothing new, and its patterns mustn't then come back for ever.
+  var rng = random.stream(given.seed, Int(Stream.tests) + reads)
+  check_bits = given.check_bits else code.max_check_bits
+  List.filled_by(count, _ => planner.next_pattern(solution.sieve, check_bits, edit rng))
 }
 
 // Sets the finder to work on a chip with this secret. With --save, each word that's written goes in
@@ -134,10 +128,6 @@ fn investigate(secret: Code, given: Options, edit history: List<(Word, Word)>) -
   prove finder.explains_all(secret, finding.sieve.clues)
   prove if finding.verdict is :only_code | :tied { finding.codes.has(secret) }
   finding
-}
-
-fn last_wrong_correction(clues: Set<Clue>) -> Failure? {
-  clues.keys().last().map(clue => Failure { written: clue.written, read: clue.read })
 }
 
 fn main() -> u8 {

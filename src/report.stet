@@ -1,4 +1,5 @@
 // Words the results for the terminal.
+import ./chip { Percent }
 import ./clue { Clue }
 import ./code { CheckBits, Code, DataBits, Fault, Shape }
 import ./diagnosis { Failure }
@@ -11,12 +12,48 @@ import ./word { Word, to_hex }
 const settled =
   "Settled: only one code explains the wrong corrections, apart from relabeling its check bits.\n"
 
-pub fn summary(finding: Finding, data_bits: DataBits) -> Text {
-  tests_line(finding.reads, finding.sieve.clues)
-    + search_line(finding.steps, finding.sieve, data_bits)
+// What goes in a report, whether it's of a simulated run or of a log.
+pub data Sections {
+  data_bits: DataBits,
+  summary: Text,
+  clues: read Set<Clue>,
+  lists_clues: Bool,
+  verdict: Text,
+  codes: [Code],
+  secret: Code? = none,  // The code to mark as the chip's.
+  given_failure: Failure?,
+  patterns: List<Word> = [],
 }
 
-pub fn log_heading(data_bits: DataBits, check_bits: CheckBits?, solution: Solution) -> Text {
+pub fn Sections.text(self) -> Text {
+  var sections: List<Text> = [@summary]
+  if @lists_clues { sections.push(clue_list(@clues, @data_bits)) }
+  sections.push(@verdict)
+  for index, code in @codes { sections.push(equations(code, index + 1, @secret == code)) }
+  if diagnosis.failure_to_explain(@given_failure, @clues) is some(failure) {
+    sections.push(explanations(failure, @codes, @data_bits))
+  }
+
+  if not @patterns.is_empty() { sections.push(pattern_list(@patterns, @data_bits)) }
+  sections.join("\n")
+}
+
+pub fn simulation_summary(finding: Finding, shape: Shape, leak: Percent, seed: Int) -> Text {
+  "Chip: {chip_size(shape)}, {leak}% leak, seed {seed}.\n"
+    + tests_line(finding.reads, finding.sieve.clues)
+    + search_line(finding.steps, finding.sieve, shape.data_bits)
+}
+
+pub fn log_summary(book: Logbook, solution: Solution, check_bits: CheckBits?) -> Text {
+  var text = log_heading(book.data_bits, check_bits, solution) + tests_line(book.reads, book.clues)
+  if solution.verdict is :out_of_steps | :too_vague {
+    text.add(search_line(solution.steps, solution.sieve, book.data_bits))
+  }
+
+  text
+}
+
+fn log_heading(data_bits: DataBits, check_bits: CheckBits?, solution: Solution) -> Text {
   size = match check_bits {
     some(given) => chip_size(Shape { data_bits, check_bits: given })
     none if solution.verdict is :only_code =>
@@ -27,16 +64,7 @@ pub fn log_heading(data_bits: DataBits, check_bits: CheckBits?, solution: Soluti
   "Log: {size}.\n"
 }
 
-pub fn log_summary(book: Logbook, solution: Solution) -> Text {
-  var text = tests_line(book.reads, book.clues)
-  if solution.verdict is :out_of_steps | :too_vague {
-    text.add(search_line(solution.steps, solution.sieve, book.data_bits))
-  }
-
-  text
-}
-
-pub fn chip_size(shape: Shape) -> Text {
+fn chip_size(shape: Shape) -> Text {
   "{shape.data_bits} data bits, {shape.check_bits} hidden check bits"
 }
 
@@ -51,7 +79,7 @@ fn search_line(steps: Size, sieve: Sieve, data_bits: DataBits) -> Text {
   "Search: {steps.with_noun("step", "steps")}, with {candidates} left for {sieve.width} of {data_bits} data bits.\n"
 }
 
-pub fn clue_list(clues: Set<Clue>, data_bits: DataBits) -> Text {
+fn clue_list(clues: Set<Clue>, data_bits: DataBits) -> Text {
   var text = "Wrong corrections:{if clues.is_empty() { " none" } else { "" }}\n"
   for clue in clues {
     text.add(
@@ -62,7 +90,7 @@ pub fn clue_list(clues: Set<Clue>, data_bits: DataBits) -> Text {
   text
 }
 
-pub fn verdict(finding: Finding, budget: Budget) -> Text {
+pub fn simulation_verdict(finding: Finding, budget: Budget) -> Text {
   reads = budget.reads.with_noun("read", "reads")
   steps = budget.steps.with_noun("step", "steps")
   match finding.verdict {
@@ -150,7 +178,7 @@ pub fn equations(code: Code, number: Int, is_secret: Bool) -> Text {
   text
 }
 
-pub fn explanations(failure: Failure, codes: [Code], data_bits: DataBits) -> Text {
+fn explanations(failure: Failure, codes: [Code], data_bits: DataBits) -> Text {
   wrong_bits = cell_names("d", failure.written ^ failure.read).join(" ")
   var text = "Failure: {exchange(failure.written, failure.read, data_bits)}, so {wrong_bits} came back wrong.\n"
   if codes.is_empty() { text.add("  It can't be explained without a code.\n") }
@@ -169,7 +197,7 @@ pub fn explanations(failure: Failure, codes: [Code], data_bits: DataBits) -> Tex
   text
 }
 
-pub fn pattern_list(patterns: [Word], data_bits: DataBits) -> Text {
+fn pattern_list(patterns: [Word], data_bits: DataBits) -> Text {
   var text = "Patterns to write next:\n"
   for pattern in patterns { text.add("  {to_hex(pattern, data_bits)}\n") }
   text

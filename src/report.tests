@@ -11,7 +11,7 @@ test "only a finished search is worded as settled" {
     steps: 2,
   }
 
-  text = verdict(finding, Budget { reads: 1, steps: 2, codes: 1 })
+  text = simulation_verdict(finding, Budget { reads: 1, steps: 2, codes: 1 })
   is_finished = finding.verdict is :only_code
   expect text.contains("only") == is_finished
   expect text.starts_with(if is_finished { "Settled" } else { "Not settled" })
@@ -20,7 +20,7 @@ test "only a finished search is worded as settled" {
 test "a large count of codes has commas" {
   codes = List.filled(1234, hamming())
   finding = Finding { verdict: :tied, codes, sieve: Sieve(), reads: 0, steps: 2 }
-  expect verdict(finding, Budget { reads: 0, steps: 2, codes: 9999 })
+  expect simulation_verdict(finding, Budget { reads: 0, steps: 2, codes: 9999 })
     .contains("Exactly 1,234 codes explain")
 }
 
