@@ -13,6 +13,9 @@ pub const default_reads = 100_000
 
 pub type PatternCount = Int where 1 <= it <= 100_000
 
+// Each use of the seed has its own stream, so the tests that are chosen know nothing of the code.
+pub type Stream = code | leaks | tests
+
 // Deduces the secret error-correcting code of a memory chip from its wrong corrections.
 pub data Options {
   log: cli.FileOrDash?,  // a real chip's reads, in place of a simulated chip

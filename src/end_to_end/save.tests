@@ -3,7 +3,8 @@ import random
 import server/scenarios { CommandResult, read_file, run_command, write_file }
 import ../chip { Chip }
 import ../code { Code }
-import ../main { Stream, with_tool }
+import ../main { with_tool }
+import ../options { Stream }
 import ../word
 import ./samples
 
