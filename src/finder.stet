@@ -1,20 +1,16 @@
-// The whole investigation: test the chip, sieve the candidates, and see what codes they make.
+// Tests a live chip: it writes patterns, sieves the candidates, and sees what codes they make.
 import random
-import ./assembly { Assembly, assemble }
+import ./assembly { Assembly }
 import ./clue { Clue, observe }
 import ./code { Code, Shape }
 import ./planner
-import ./sieve { Sieve }
+import ./sieve { Sieve, crowd_size }
+import ./survivors { CodeCount, explains_all, has_every_survivor, is_survivor, surviving_codes }
 import ./word { Word }
-
-// The sieve takes in another data bit when it has no more candidates than this. A larger crowd
-// saves few reads, and every clue has to be tried on all of it.
-pub const crowd_size = 4096
 
 // With more candidates than this for each check bit, reading on is cheaper than assembling them.
 const candidates_per_check_bit = 4
 
-pub type CodeCount = Int where it >= 1
 pub data Budget { reads: Size, steps: Size, codes: CodeCount }
 
 pub type Verdict =
@@ -132,34 +128,6 @@ fn widen_while_thin(edit sieve: Sieve, shape: Shape) {
   while sieve.width < shape.data_bits and sieve.candidates.size <= crowd_size { sieve.widen() }
 }
 
-pub fn surviving_codes(
-  sieve: Sieve,
-  shape: Shape,
-  max_codes: Int,
-  edit steps_left: Size,
-) -> Assembly {
-  proved require sieve.width == shape.data_bits, max_codes >= 0
-  proved require every clue in sieve.clues { clue.width() <= sieve.width }
-  claim every code in result.codes { is_survivor(code, shape, sieve.clues) }
-  claim result.codes.all_distinct(code => code)
-  claim if result.ending is :complete { has_every_survivor(result.codes, shape, sieve.clues) }
-  claim result.codes.size <= max_codes and steps_left <= old steps_left
-  claim if result.ending is :more_codes { result.codes.size == max_codes }
-  claim if result.ending is :more_codes {
-    any code: Code {
-      is_survivor(code, shape, sieve.clues) and not result.codes.has(code)
-    }
-  }
-
-  prove every code: Code {
-    if is_survivor(code, shape, sieve.clues) { assembly.is_made_of(code, sieve.candidates) }
-  } by {
-    prove every equation in code.equations { equation & word.low_bits(sieve.width) == equation }
-  }
-
-  assemble(shape, sieve.candidates, max_codes, edit steps_left)
-}
-
 // Records the clue, and drops the candidates and the codes that it rules out.
 fn learn(clue: Clue, edit sieve: Sieve, edit codes: List<Code>) {
   proved require every code in codes { explains_all(code, sieve.clues) }
@@ -186,16 +154,6 @@ fn has_few_candidates(sieve: Sieve, shape: Shape) -> Bool {
   sieve.candidates.size <= candidates_per_check_bit * shape.check_bits
 }
 
-pub spec fn is_survivor(code: Code, shape: Shape, clues: Set<Clue>) -> Bool {
-  code.shape() == shape and explains_all(code, clues)
-}
-
-spec fn has_every_survivor(codes: [Code], shape: Shape, clues: Set<Clue>) -> Bool {
-  every code: Code {
-    if is_survivor(code, shape, clues) { codes.has(code) }
-  }
-}
-
 spec fn has_each_observation(clues: Set<Clue>) -> Bool {
   every observe(written, read) returned seen {
     read | written == written
@@ -213,11 +171,5 @@ pub spec fn gives_all_observed(code: Code) -> Bool {
 pub spec fn spares_sources(clues: Set<Clue>) -> Bool {
   every code: Code {
     if gives_all_observed(code) { explains_all(code, clues) }
-  }
-}
-
-pub spec fn explains_all(code: Code, clues: Set<Clue>) -> Bool {
-  every clue in clues {
-    every equation in code.equations { clue.allows(equation) }
   }
 }

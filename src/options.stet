@@ -4,7 +4,8 @@ import random
 import ./chip { Percent }
 import ./code { CheckBits, Code, DataBits, Shape }
 import ./diagnosis { Failure }
-import ./finder { Budget, CodeCount }
+import ./finder { Budget }
+import ./survivors { CodeCount }
 import ./word { Word }
 
 const default_data_bits = 32

@@ -5,6 +5,10 @@
 import ./clue { Clue }
 import ./word { Position, Width, Word, bit, is_rising, low_bits }
 
+// In a simulated run, the sieve takes in another data bit when it has no more candidates than this.
+// A larger crowd saves few reads, and every clue has to be tried on all of it.
+pub const crowd_size = 4096
+
 // The candidates are the masks of the lowest `width` data bits that the clues allow, in rising
 // order. A clue that reaches higher waits until the sieve is that wide.
 pub type Sieve {

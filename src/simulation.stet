@@ -5,6 +5,7 @@ import ./clue
 import ./code { Code }
 import ./finder { Finding }
 import ./options { Options, Stream }
+import ./survivors { explains_all }
 import ./word { Word }
 
 // Sets the finder to work on a chip with this secret. With --save, each word that's written goes in
@@ -29,7 +30,7 @@ pub fn investigate(secret: Code, given: Options, edit history: List<(Word, Word)
   // The chip's code is never ruled out. This is one claim since its last parts, stated alone, send
   // the prover on a long search that doesn't look at the calls.
   claim finder.gives_all_observed(secret)
-    and finder.explains_all(secret, result.sieve.clues)
+    and explains_all(secret, result.sieve.clues)
     and (if result.verdict is :only_code { result.codes == [secret] })
     and (if result.verdict is :tied { result.codes.has(secret) })
 
@@ -42,7 +43,7 @@ pub fn investigate(secret: Code, given: Options, edit history: List<(Word, Word)
   })
 
   prove finder.gives_all_observed(secret)
-  prove finder.explains_all(secret, finding.sieve.clues)
+  prove explains_all(secret, finding.sieve.clues)
   prove if finding.verdict is :only_code | :tied { finding.codes.has(secret) }
   finding
 }

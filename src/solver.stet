@@ -4,9 +4,9 @@ part proofs/caveats
 import ./assembly { Assembly }
 import ./clue { Clue, all_allow, essential, observe }
 import ./code { CheckBits, Code, DataBits, Shape, is_code, max_check_bits, min_check_bits }
-import ./finder { CodeCount }
 import ./logbook { Logbook }
-import ./sieve { Sieve }
+import ./sieve { Sieve, crowd_size }
+import ./survivors { CodeCount, explains_all, surviving_codes }
 import ./word { Width, Word }
 
 // The sieve's memory goes by its candidates, and its time by the trials of a clue on a candidate.
@@ -19,7 +19,7 @@ pub const usual_limits = Limits { candidates: 1 << 24, trials: 1_000_000_000 }
 const sure_width = 16
 
 // Nor does one stop a sieve that's no larger than a simulated run's, whose saved log has to settle.
-const sure_candidates = 2 * finder.crowd_size
+const sure_candidates = 2 * crowd_size
 
 // A verdict is open if more reads might settle the chip.
 pub table Verdict | is_open: Bool | exit_code: u8 {
@@ -79,7 +79,7 @@ pub fn solve(
 
   // It only gives up if a budget or a limit stops it.
   claim (result.verdict is :out_of_steps)
-    == (finder.surviving_codes returned Assembly { ending: :out_of_steps, .. })
+    == (surviving_codes returned Assembly { ending: :out_of_steps, .. })
   claim if result.verdict is :too_vague { book.data_bits > 16 }
   claim result.codes.size <= max_codes and result.steps <= max_steps
 
@@ -169,7 +169,7 @@ fn search_each_size(
   }
 
   claim (result.ending is :out_of_steps)
-    == (finder.surviving_codes returned Assembly { ending: :out_of_steps, .. })
+    == (surviving_codes returned Assembly { ending: :out_of_steps, .. })
   claim result.codes.size <= max_codes and steps_left <= old steps_left
 
   prove every code: Code { code.shape().has_codes() } by { assembly.needs_a_possible_shape(code) }
@@ -185,7 +185,7 @@ fn search_each_size(
 
     shape = Shape { data_bits, check_bits: count }
     if not shape.has_codes() { continue }
-    found = finder.surviving_codes(sieve, shape, max_codes - codes.size, edit steps_left)
+    found = surviving_codes(sieve, shape, max_codes - codes.size, edit steps_left)
     codes.append(found.codes)
     if found.ending is not :complete { return Assembly { codes, ending: found.ending } }
   }
@@ -222,7 +222,7 @@ spec fn stands_for(sieve: Sieve, book: Logbook) -> Bool {
   sieve.width == book.data_bits
     and (every clue in sieve.clues { clue.width() <= sieve.width })
     and every code: Code {
-      finder.explains_all(code, sieve.clues) == finder.explains_all(code, book.clues)
+      explains_all(code, sieve.clues) == explains_all(code, book.clues)
     }
 }
 
@@ -232,7 +232,7 @@ spec fn has_size(code: Code, data_bits: Int, check_bits: CheckBits?) -> Bool {
 }
 
 spec fn survives(code: Code, data_bits: Int, check_bits: CheckBits?, clues: Set<Clue>) -> Bool {
-  has_size(code, data_bits, check_bits) and finder.explains_all(code, clues)
+  has_size(code, data_bits, check_bits) and explains_all(code, clues)
 }
 
 proof fn fits_if_allowed(code: Code, book: Logbook, check_bits: CheckBits?) {

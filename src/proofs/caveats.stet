@@ -139,7 +139,7 @@ proof fn encloses_by_candidates(whole: Code, sieve: Sieve, book: Logbook) {
 proof fn survives_if_made_of(code: Code, sieve: Sieve) {
   require every clue in sieve.clues { clue.width() <= sieve.width }
   claim if code.shape().data_bits == sieve.width {
-    finder.explains_all(code, sieve.clues) == assembly.is_made_of(code, sieve.candidates)
+    explains_all(code, sieve.clues) == assembly.is_made_of(code, sieve.candidates)
   }
 
   if code.shape().data_bits == sieve.width {
