@@ -1,6 +1,6 @@
 // Inputs and plain models that several modules' tests share.
 import random
-import ./chip
+import ./chip { Chip }
 import ./clue { Clue }
 import ./code { Code, DataBits, Fault, Shape }
 import ./logbook { Logbook }
@@ -90,3 +90,10 @@ table text_of(piece: Piece) -> Str {
 }
 
 pub fn log_of(pieces: [Piece]) -> Text { pieces.map(piece => text_of(piece)).join("") }
+
+pub fn random_reads(secret: Code, count: Size, edit rng: random.Rng) -> List<(Word, Word)> {
+  var memory = Chip(secret, 50, rng)
+  List
+    .filled_by(count, _ => rng.next() & word.low_bits(secret.shape().data_bits))
+    .map(written => (written, memory.probe(written)))
+}

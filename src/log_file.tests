@@ -5,6 +5,7 @@ import ./clue { Clue }
 import ./finder
 import ./helpers { Piece, log_of, some_code }
 import ./logbook { Loss }
+import ./sifting
 import ./solver
 
 fn book_of_lines(lines: [Str], data_bits: DataBits = 8) -> Logbook {
@@ -100,7 +101,7 @@ test "a settled run's reads settle on the same code, within its steps and any li
 
   expect book.reads == finding.reads and book.clues.keys() == finding.sieve.clues.keys()
   if finding.verdict is :only_code {
-    no_room = solver.Limits { candidates: 0, trials: 0 }
+    no_room = sifting.Limits { candidates: 0, trials: 0 }
     solution = solver.solve(book, shape.check_bits, budget.codes, finding.steps, no_room)
     expect solution.verdict == :only_code and solution.codes == [secret]
   }

@@ -10,6 +10,7 @@ import ./log_file { BadLog }
 import ./options { Invalid, Options, Stream }
 import ./planner
 import ./report { Sections }
+import ./sifting
 import ./simulation
 import ./solver { Solution }
 import ./word { Word }
@@ -58,7 +59,7 @@ fn run_on_log(file: Path?, given: Options) -> Outcome {
   log = log_file.load(file, data_bits)
   book = log.book
 
-  solution = solver.solve(book, given.check_bits, given.codes, given.steps, solver.usual_limits)
+  solution = solver.solve(book, given.check_bits, given.codes, given.steps, sifting.usual_limits)
   sections = Sections {
     data_bits,
     summary: report.log_summary(book, solution, given.check_bits),
