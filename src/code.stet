@@ -88,7 +88,7 @@ pub fn Code.new(equations: [Word]) -> Code {
     prove is_rising(rising)
     prove spans(rising, data_bits)
     syndromes_tell_apart(rising, syndromes)
-    order_is_ignored(equations, rising, low_bits(data_bits), 2)
+    tells_apart_in_any_order(equations, rising, low_bits(data_bits), 2)
   }
 
   if syndromes.any(syndrome => syndrome.count_ones() < 2) { fail Flaw.unprotected_bit }

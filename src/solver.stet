@@ -186,7 +186,7 @@ fn search_each_size(
 }
 
 // The order and repetition of a log's lines change nothing, even where a budget or a limit is met.
-pub proof fn order_is_ignored(
+pub proof fn line_order_is_ignored(
   a: Logbook,
   b: Logbook,
   check_bits: CheckBits?,

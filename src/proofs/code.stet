@@ -47,7 +47,7 @@ proof fn syndrome_is_column(equations: [Word], p: Position) {
   }
 }
 
-proof fn order_is_ignored(a: [Word], b: [Word], bits: Word, least: Int) {
+proof fn tells_apart_in_any_order(a: [Word], b: [Word], bits: Word, least: Int) {
   require is_permutation(a, b)
   claim if tells_apart(a, bits, least) { tells_apart(b, bits, least) }
 
