@@ -126,7 +126,7 @@ A *wrong correction* is a read in which a 0 came back as a 1. A code *explains* 
 **What the proofs leave out**
 - A log is taken on trust. One false read, such as a last line that's cut short, can settle it on a wrong code. So can a wrong size, or a chip with more than 8 check bits. The warnings catch many of those, but a log with none may still be false.
 - It's proved that the steps are said to have run out just when a search gave up. It's only tested that a search doesn't give up while it has enough steps.
-- The proofs stop at the values that `investigate` (src/simulation.stet), `solve` and `enclosing_code` (src/solver.stet), `has_spare_check_bit` (src/code.stet), `impossible_losses` (src/logbook.stet) and `raw_faults` (src/diagnosis.stet) return. They don't say that a run ends, that it doesn't panic, or that it finds any code.
+- The proofs stop at the values that `investigate` (src/simulation.stet), `solve` (src/solver.stet), `enclosing_code` (src/caveats.stet), `has_spare_check_bit` (src/code.stet), `impossible_losses` (src/logbook.stet) and `raw_faults` (src/diagnosis.stet) return. They don't say that a run ends, that it doesn't panic, or that it finds any code.
 
 ## What's only tested
 - The options, the printed report and the exit code. test/replay.py checks the printed codes and the whole list of faults against a separate model of the chip, up to 64 data bits. On small chips, it also compares the verdict with trying every code.

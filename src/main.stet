@@ -5,6 +5,7 @@
 import cli
 import io
 import random
+import ./caveats
 import ./code
 import ./log_file { BadLog }
 import ./options { Invalid, Options, Stream }
@@ -62,11 +63,11 @@ fn run_on_log(file: Path?, given: Options) -> Outcome {
   solution = solver.solve(book, given.check_bits, given.codes, given.steps, sifting.usual_limits)
   sections = Sections {
     data_bits,
-    summary: report.log_summary(book, solution, given.check_bits),
+    summary: report.log_summary(book, solution),
     clues: book.clues,
     lists_clues: given.clues,
-    verdict: report.log_verdict(solution, given.check_bits, given.steps)
-      + report.log_caveats(book, log.unended_line, solution, given.check_bits),
+    verdict: report.log_verdict(solution, given.steps)
+      + report.caveat_lines(caveats.find(book, log.unended_line, solution), data_bits),
     codes: solution.codes,
     given_failure,
     patterns: next_patterns(solution, book.reads, given),

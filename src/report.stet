@@ -1,7 +1,8 @@
 // Words the results for the terminal.
+import ./caveats { Caveat }
 import ./chip { Percent }
 import ./clue { Clue }
-import ./code { CheckBits, Code, DataBits, Fault, Shape }
+import ./code { Code, DataBits, Fault, Shape }
 import ./diagnosis { Failure }
 import ./finder { Budget, Finding }
 import ./logbook { Logbook }
@@ -44,8 +45,8 @@ pub fn simulation_summary(finding: Finding, shape: Shape, leak: Percent, seed: I
     + search_line(finding.steps, finding.sieve, shape.data_bits)
 }
 
-pub fn log_summary(book: Logbook, solution: Solution, check_bits: CheckBits?) -> Text {
-  var text = log_heading(book.data_bits, check_bits, solution) + tests_line(book.reads, book.clues)
+pub fn log_summary(book: Logbook, solution: Solution) -> Text {
+  var text = log_heading(book.data_bits, solution) + tests_line(book.reads, book.clues)
   if solution.verdict is :out_of_steps | :too_vague {
     text.add(search_line(solution.steps, solution.sieve, book.data_bits))
   }
@@ -53,8 +54,8 @@ pub fn log_summary(book: Logbook, solution: Solution, check_bits: CheckBits?) ->
   text
 }
 
-fn log_heading(data_bits: DataBits, check_bits: CheckBits?, solution: Solution) -> Text {
-  size = match check_bits {
+fn log_heading(data_bits: DataBits, solution: Solution) -> Text {
+  size = match solution.given_check_bits {
     some(given) => chip_size(Shape { data_bits, check_bits: given })
     none if solution.verdict is :only_code =>
       "{chip_size(solution.codes[0].shape())} (found from the log)"
@@ -102,12 +103,12 @@ pub fn simulation_verdict(finding: Finding, budget: Budget) -> Text {
   }
 }
 
-pub fn log_verdict(solution: Solution, check_bits: CheckBits?, max_steps: Size) -> Text {
+pub fn log_verdict(solution: Solution, max_steps: Size) -> Text {
   match solution.verdict {
     :only_code => settled
     :tied => "Not settled: exactly {solution.codes.size.with_commas()} codes explain the wrong corrections.\n"
     :more_codes => "Not settled: more codes than are shown explain the wrong corrections.\n"
-    :no_code if check_bits is none =>
+    :no_code if solution.given_check_bits is none =>
       "No code with 3 to 8 check bits explains the wrong corrections.\n"
     :no_code => "No code of this size explains the wrong corrections.\n"
     :out_of_steps => ran_out(max_steps.with_noun("step", "steps"), solution.codes)
@@ -115,45 +116,21 @@ pub fn log_verdict(solution: Solution, check_bits: CheckBits?, max_steps: Size) 
   }
 }
 
-// The lines that go under a log's verdict, where it could mislead a tester.
-pub fn log_caveats(
-  book: Logbook,
-  unended_line: Size?,
-  solution: Solution,
-  check_bits: CheckBits?,
-) -> Text {
-  var text = ""
-  if solution.verdict is :only_code {
-    code = solution.codes[0]
+pub fn caveat_lines(caveats: [Caveat], data_bits: DataBits) -> Text {
+  caveats.map(caveat => caveat_line(caveat, data_bits)).join("")
+}
 
-    // Such a code only settles if --check-bits keeps the smaller one out of the search.
-    if code.has_spare_check_bit() {
-      text.add(
-        "Warning: a code with fewer check bits explains them too. Make sure that the chip has {code.shape().check_bits}.\n"
-      )
+fn caveat_line(caveat: Caveat, data_bits: DataBits) -> Text {
+  match caveat {
+    :spare_check_bit(count) => "Warning: a code with fewer check bits explains them too. Make sure that the chip has {count}.\n"
+    :impossible_reads(count, first) => {
+      words = exchange(first.written, first.read, data_bits)
+      "Warning: this code can't give {count.with_commas()} of the reads. The first is on line {first.line_number}: {words}.\n"
     }
-
-    impossible = book.impossible_losses(code)
-    if impossible.first() is some(first) {
-      words = exchange(first.written, first.read, book.data_bits)
-      text.add(
-        "Warning: this code can't give {impossible.size.with_commas()} of the reads. The first is on line {first.line_number}: {words}.\n"
-      )
-    }
+    :cut_short(number) =>
+      "Warning: line {number} has no line ending, so the log may be cut short.\n"
+    :enclosed(count) => "Every code is part of one with {count} check bits. If the chip has {count}, more reads won't help: give --check-bits {count}.\n"
   }
-
-  if unended_line is some(number) {
-    text.add("Warning: line {number} has no line ending, so the log may be cut short.\n")
-  }
-
-  if check_bits is none and solution.enclosing_code() is some(code) {
-    count = code.shape().check_bits
-    text.add(
-      "Every code is part of one with {count} check bits. If the chip has {count}, more reads won't help: give --check-bits {count}.\n"
-    )
-  }
-
-  text
 }
 
 fn ran_out(budget: Str, codes: [Code]) -> Text {

@@ -1,14 +1,11 @@
 // Finds the codes that explain a log, where there's no chip to test further.
-part proofs/caveats
-
 import ./assembly { Assembly }
 import ./clue { Clue, observe }
-import ./code { CheckBits, Code, DataBits, Shape, is_code, max_check_bits, min_check_bits }
+import ./code { CheckBits, Code, DataBits, Shape, max_check_bits, min_check_bits }
 import ./logbook { Logbook }
 import ./sieve { Sieve }
 import ./sifting { Limits, in_sieve_order, rank, sift_or_retry }
 import ./survivors { CodeCount, explains_all, surviving_codes }
-import ./word { Word }
 
 // A verdict is open if more reads might settle the chip.
 pub table Verdict | is_open: Bool | exit_code: u8 {
@@ -20,7 +17,13 @@ pub table Verdict | is_open: Bool | exit_code: u8 {
   too_vague       | true          | 1  // The sieve reached its limits, so there was no search.
 }
 
-pub data Solution { verdict: Verdict, codes: List<Code>, sieve: Sieve, steps: Size }
+pub data Solution {
+  verdict: Verdict,
+  codes: List<Code>,
+  sieve: Sieve,
+  steps: Size,
+  given_check_bits: CheckBits?,  // If there's a number, the verdict is only about that size.
+}
 
 // Without `check_bits`, a code may have any number of them. It isn't enough to stop at the fewest
 // that fit, since the chip may have more.
@@ -31,6 +34,7 @@ pub fn solve(
   max_steps: Size,
   limits: Limits,
 ) -> Solution {
+  claim result.given_check_bits == check_bits
   claim every code in result.codes { fits(code, book, check_bits) }
   claim result.codes.all_distinct(code => code)
 
@@ -77,7 +81,13 @@ pub fn solve(
 
   var sieve = Sieve(), steps_left = max_steps
   if not sift_or_retry(edit sieve, in_sieve_order(book.clues), book.data_bits, limits) {
-    return Solution { verdict: :too_vague, codes: [], sieve, steps: 0 }
+    return Solution {
+      verdict: :too_vague,
+      codes: [],
+      sieve,
+      steps: 0,
+      given_check_bits: check_bits,
+    }
   }
 
   prove every code: Code {
@@ -100,41 +110,8 @@ pub fn solve(
     fits(found.codes[1], book, none) and found.codes[0] != found.codes[1]
   }
 
-  Solution { verdict, codes: found.codes, sieve, steps: max_steps - steps_left }
-}
-
-// If the verdict is that there are several codes, returns the one that has all the equations of
-// every other, of any size. It needn't be among those that are shown.
-pub fn Solution.enclosing_code(self) -> Code? {
-  claim if result is some(whole) {
-    @verdict is :tied | :more_codes and has_every_candidate(whole, @sieve)
-  }
-
-  claim every whole: Code {
-    if @verdict is :tied | :more_codes and has_every_candidate(whole, @sieve) { result == whole }
-  }
-
-  if @verdict is not :tied | :more_codes { return none }
-
-  // Any candidate can join a code that has room for it, so such a code would have them all. The
-  // first is the empty mask.
-  proof @sieve.keeps_empty_mask()
-  equations = @sieve.candidates[1..]
-  prove every whole: Code {
-    has_every_candidate(whole, @sieve) == (whole.equations == equations)
-  } by {
-    if has_every_candidate(whole, @sieve) {
-      same_members_sorted(whole.equations, equations, (x, y) => x < y)
-    }
-  }
-
-  prove every whole: Code { is_code(whole.equations, whole.shape().data_bits) } by {
-    whole.is_valid()
-  }
-
-  whole = Code(equations) catch _ { return none }
-  proof permutation_sorted(whole.equations, equations, (x, y) => x < y)
-  whole
+  steps = max_steps - steps_left
+  Solution { verdict, codes: found.codes, sieve, steps, given_check_bits: check_bits }
 }
 
 // The sizes share the steps and the room for codes, and those with the fewest check bits go first.
@@ -205,12 +182,19 @@ pub proof fn line_order_is_ignored(
 }
 
 // The code has the log's size, and for each of its wrong corrections, some leak makes it give that.
-spec fn fits(code: Code, book: Logbook, check_bits: CheckBits?) -> Bool {
+pub spec fn fits(code: Code, book: Logbook, check_bits: CheckBits?) -> Bool {
   has_size(code, book.data_bits, check_bits)
     and every clue in book.clues { code.can_give(clue.written, clue.read) }
 }
 
-spec fn stands_for(sieve: Sieve, book: Logbook) -> Bool {
+// Two or more codes explain the log, whatever their numbers of check bits.
+pub spec fn has_rivals(book: Logbook) -> Bool {
+  any a: Code {
+    any b: Code { a != b and fits(a, book, none) and fits(b, book, none) }
+  }
+}
+
+pub spec fn stands_for(sieve: Sieve, book: Logbook) -> Bool {
   sieve.width == book.data_bits
     and (every clue in sieve.clues { clue.width() <= sieve.width })
     and every code: Code {
@@ -223,11 +207,11 @@ spec fn has_size(code: Code, data_bits: Int, check_bits: CheckBits?) -> Bool {
     and if check_bits is some(count) { code.equations.size == count }
 }
 
-spec fn survives(code: Code, data_bits: Int, check_bits: CheckBits?, clues: Set<Clue>) -> Bool {
+pub spec fn survives(code: Code, data_bits: Int, check_bits: CheckBits?, clues: Set<Clue>) -> Bool {
   has_size(code, data_bits, check_bits) and explains_all(code, clues)
 }
 
-proof fn fits_if_allowed(code: Code, book: Logbook, check_bits: CheckBits?) {
+pub proof fn fits_if_allowed(code: Code, book: Logbook, check_bits: CheckBits?) {
   claim fits(code, book, check_bits) == survives(code, book.data_bits, check_bits, book.clues)
 
   if code.shape().data_bits == book.data_bits {

@@ -3,6 +3,7 @@ import ./chip
 import ./code { Shape }
 import ./helpers { book_of, can_cause, random_reads, small_codes, small_shape }
 import ./sifting { usual_limits }
+import ./word { Word }
 
 const ample_steps = 10_000_000
 
@@ -93,7 +94,7 @@ test "a code isn't the only one until the steps have reached the last size" {
 test "a size that has no code takes no steps" {
   book = Logbook(12)  // It needs 5 check bits.
   expect solve(book, none, 1, ample_steps, usual_limits)
-    == solve(book, 5, 1, ample_steps, usual_limits)
+    == Solution { ..solve(book, 5, 1, ample_steps, usual_limits), given_check_bits: none }
 }
 
 test "enough random patterns give away the code of a narrow chip" {

@@ -1,5 +1,5 @@
 // What the lines under a log's verdict say of all the codes that explain it.
-part of solver
+part of caveats
 
 // A settled code has a check bit to spare just if some code with fewer check bits explains the log.
 pub proof fn spare_means_a_smaller_code(
@@ -71,13 +71,22 @@ proof fn grows_into(smaller: Code, only: Code, data_bits: Int, clues: Set<Clue>)
   }
 }
 
-// Without the check bits, a code is called the enclosing one just if the verdict is that there are
-// several, and it explains the log, and so does no code with an equation that it lacks.
-pub proof fn enclosing_code_has_all(book: Logbook, codes: CodeCount, steps: Size, limits: Limits) {
-  claim if solve(book, none, codes, steps, limits) returns solution {
-    if solution.enclosing_code() returns found {
+// A code is called the enclosing one just if the check bits aren't given, the verdict is that there
+// are several, and it explains the log, and so does no code with an equation that it lacks.
+pub proof fn enclosing_code_has_all(
+  book: Logbook,
+  check_bits: CheckBits?,
+  codes: CodeCount,
+  steps: Size,
+  limits: Limits,
+) {
+  claim if solve(book, check_bits, codes, steps, limits) returns solution {
+    if enclosing_code(solution) returns found {
       every whole: Code {
-        (found == whole) == (solution.verdict is :tied | :more_codes and encloses_all(whole, book))
+        (found == whole)
+          == (check_bits is none
+            and solution.verdict is :tied | :more_codes
+            and encloses_all(whole, book))
       }
     }
   }
@@ -96,18 +105,6 @@ pub proof fn enclosing_code_has_all(book: Logbook, codes: CodeCount, steps: Size
 spec fn encloses_all(whole: Code, book: Logbook) -> Bool {
   fits(whole, book, none) and every code: Code {
     if fits(code, book, none) { code.is_part_of(whole) }
-  }
-}
-
-spec fn has_rivals(book: Logbook) -> Bool {
-  any a: Code {
-    any b: Code { a != b and fits(a, book, none) and fits(b, book, none) }
-  }
-}
-
-spec fn has_every_candidate(whole: Code, sieve: Sieve) -> Bool {
-  every mask: Word {
-    whole.equations.has(mask) == (mask != 0 and sieve.candidates.has(mask))
   }
 }
 
