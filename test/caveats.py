@@ -1,13 +1,9 @@
 #!/usr/bin/env python3
 """Checks that each line under a small log's verdict is there just when it should be."""
-from model import (advice, all_faults, can_cause, codes_of_every_size, equations, run, spare_warning,
-                   under_verdict)
+from model import all_faults, can_cause, codes_of_every_size, equations
+from program import run, under_verdict
 from tester import probe, rng
-
-
-def impossible_warning(count, line_number, written, read):
-    return (f"Warning: this code can't give {count:,} of the reads. "
-            f"The first is on line {line_number}: wrote 0x{written:x}, read 0x{read:x}.")
+from wording import advice, cut_warning, impossible_warning, spare_warning
 
 
 def expected_lines(survivors, check_bits, reads, log):
@@ -20,9 +16,9 @@ def expected_lines(survivors, check_bits, reads, log):
         impossible = [(number, *read) for number, read in enumerate(reads, 1)
                       if read and not all_faults(asked[0], *read)]
         if impossible:
-            lines["impossible"] = impossible_warning(len(impossible), *impossible[0])
+            lines["impossible"] = impossible_warning(len(asked[0]), len(impossible), *impossible[0])
     if not log.endswith("\n"):
-        lines["cut"] = f"Warning: line {len(reads)} has no line ending, so the log may be cut short."
+        lines["cut"] = cut_warning(len(reads))
     if check_bits is None and len(asked) >= 2:
         largest = asked[-1]
         if all(equations(code) <= equations(largest) for code in asked):

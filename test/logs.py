@@ -1,8 +1,8 @@
 #!/usr/bin/env python3
 """Plays a tester with a real chip, at full size, against the built program."""
-from model import can_cause, equations, every_code, run
-from tester import (SPARSE, check_settled, check_settles_by_next, log_from, log_of, new_chip,
-                    patterns_in, probe, rng)
+from model import can_cause, equations, every_code
+from program import check_settled, patterns_in, run
+from tester import SPARSE, check_settles_by_next, log_from, log_of, new_chip, probe, rng
 
 LARGEST = "--log - --data-bits 64 --check-bits 8"
 

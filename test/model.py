@@ -1,34 +1,11 @@
-"""A separate model of the chip, and a reader of reports, for the scripts here to share."""
+"""A separate model of the chip, which knows nothing of the program.
+
+A code is a list with a syndrome for each data bit: the mask of the check bits that it's in.
+"""
 import itertools
-import os
-import re
-import subprocess
 
 # With up to this many charged data cells, every possible leak is tried.
 FEW_CELLS = 8
-
-
-def run(arguments, log=""):
-    """Returns the report, its wrong corrections, and each code's list of syndromes."""
-    done = subprocess.run(
-        [os.environ["PROGRAM"], "--clues", *arguments.split()],
-        input=log, capture_output=True, text=True, timeout=60)
-    text = done.stdout
-    assert done.returncode == (0 if "\nSettled" in text else 4 if "\nNo code" in text else 1), done
-    clues = [(int(written, 16), int(read, 16))
-             for written, read in re.findall(r"  wrote (\w+), read (\w+):", text)]
-    codes = []
-    for section in text.split("\n\n"):
-        if section.startswith("Code"):
-            lines = [line.split() for line in section.splitlines()[1:]]
-            rows = [row[::-1] for _, _, row in lines]
-            for check, ((name, mask, _), row) in enumerate(zip(lines, rows)):
-                marked = [position for position, mark in enumerate(row) if mark == "#"]
-                assert name == f"c{check}" and positions(int(mask, 16)) == marked, text
-            codes.append([sum(1 << check for check, mark in enumerate(column) if mark == "#")
-                          for column in zip(*rows)])
-    assert len({equations(code) for code in codes}) == len(codes), text
-    return text, clues, codes
 
 
 def equations(code):
@@ -83,25 +60,6 @@ def all_faults(code, written, read):
             for data, checks in leaks]
 
 
-def failure_in(text):
-    return tuple(int(n, 16) for n in re.search(r"Failure: wrote (\w+), read (\w+)", text).groups())
-
-
-def check_faults(text, codes, may_be_impossible=False):
-    """Returns how many faults were printed, which have to be all that there are."""
-    written, read = failure_in(text)
-    sections = re.split(r"  Under code \d+, ", text)[1:]
-    total = 0
-    for code, section in zip(codes, sections, strict=True):
-        faults = all_faults(code, written, read)
-        assert faults or may_be_impossible, text
-        lead = {0: "no leak could cause it.", 1: "these cells leaked:"}.get(
-            len(faults), f"one of these {len(faults)} sets of cells leaked:")
-        assert section.splitlines() == [lead] + [f"    {fault}" for fault in faults], (text, faults)
-        total += len(faults)
-    return total
-
-
 def usable_syndromes(check_bits):
     return [syndrome for syndrome in range(1 << check_bits) if syndrome.bit_count() >= 2]
 
@@ -121,17 +79,3 @@ def codes_of_every_size(data_bits):
                     for position in range(data_bits)]
             if len(set(code)) == data_bits and all(syndrome.bit_count() >= 2 for syndrome in code):
                 yield code
-
-
-def under_verdict(text):
-    return text.split("\n\n")[2].splitlines()[1:]
-
-
-def spare_warning(check_bits):
-    return ("Warning: a code with fewer check bits explains them too. "
-            f"Make sure that the chip has {check_bits}.")
-
-
-def advice(check_bits):
-    return (f"Every code is part of one with {check_bits} check bits. If the chip has {check_bits}, "
-            f"more reads won't help: give --check-bits {check_bits}.")

@@ -6,8 +6,8 @@ An argument gives the number of chips of each size.
 import sys
 import time
 
-from model import run, under_verdict
-from tester import check_settled, check_settles_by_next, log_from, new_chip, rng
+from program import check_settled, run, under_verdict
+from tester import check_settles_by_next, log_from, new_chip, rng
 
 
 def check_stays_settled(arguments, log, chip):

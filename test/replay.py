@@ -3,8 +3,8 @@
 import random
 import re
 
-from model import (FEW_CELLS, can_cause, check_faults, decode, encode, equations, every_code,
-                   failure_in, run, usable_syndromes)
+from model import FEW_CELLS, can_cause, decode, encode, equations, every_code, usable_syndromes
+from program import check_faults, failure_in, run
 
 SHAPES = [(8, 4), (16, 5), (32, 6), (57, 6), (64, 7), (64, 8)]
 

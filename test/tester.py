@@ -1,7 +1,8 @@
 """A tester with a real chip, for the scripts about logs to share."""
 import random
 
-from model import check_faults, decode, encode, equations, run, usable_syndromes
+from model import decode, encode, usable_syndromes
+from program import check_settled, patterns_in, run
 
 # Every pattern with one or two 1s, 30 times over.
 SPARSE = [1 << high | 1 << low for high in range(64) for low in range(high + 1)] * 30
@@ -24,15 +25,6 @@ def log_of(reads):
 
 def log_from(code, patterns):
     return log_of((written, probe(code, written)) for written in patterns)
-
-
-def patterns_in(text):
-    return [int(word, 16) for word in text.partition("Patterns to write next:\n")[2].split()]
-
-
-def check_settled(text, codes, secret):
-    assert "\nSettled" in text and [equations(code) for code in codes] == [equations(secret)], text
-    check_faults(text, codes)
 
 
 def check_settles_by_next(arguments, secret):

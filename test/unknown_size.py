@@ -1,8 +1,8 @@
 #!/usr/bin/env python3
 """Tries logs without --check-bits, at full size and against every code, on the built program."""
-from model import can_cause, check_faults, codes_of_every_size, equations, run
-from tester import (SPARSE, check_settled, check_settles_by_next, log_from, log_of, new_chip, probe,
-                    rng)
+from model import can_cause, codes_of_every_size, equations
+from program import check_faults, check_settled, run
+from tester import SPARSE, check_settles_by_next, log_from, log_of, new_chip, probe, rng
 
 WIDEST = "--log - --data-bits 64"
 

@@ -1,7 +1,9 @@
 #!/usr/bin/env python3
 """Meets the lines under a log's verdict as a tester would, with chips of 64 data bits."""
-from model import advice, encode, equations, run, spare_warning, under_verdict
-from tester import SPARSE, check_settled, log_from, new_chip, patterns_in, rng
+from model import encode, equations
+from program import check_settled, patterns_in, run, under_verdict
+from tester import SPARSE, log_from, new_chip, rng
+from wording import advice, impossible_warning, spare_warning
 
 # A guess that's one too high never settles without a warning.
 warned = 0
@@ -47,6 +49,5 @@ uncharged = next(word for word in range(1, 1 << 9) if not encode(chip, word))
 lost = uncharged & uncharged - 1
 filler = log_from(chip, (rng.getrandbits(64) for _ in range(99_000))) + f"{uncharged:x} {lost:x}\n" * 1000
 text, _, _ = run("--log - --data-bits 64", settling + filler * 100)
-assert under_verdict(text) == [
-    f"Warning: this code can't give 100,000 of the reads. The first is on line {len(SPARSE) + 99_001}: "
-    f"wrote 0x{uncharged:016x}, read 0x{lost:016x}."], under_verdict(text)
+warning = impossible_warning(64, 100_000, len(SPARSE) + 99_001, uncharged, lost)
+assert under_verdict(text) == [warning], under_verdict(text)
