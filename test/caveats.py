@@ -1,6 +1,6 @@
 #!/usr/bin/env python3
 """Checks that each line under a small log's verdict is there just when it should be."""
-from model import all_faults, can_cause, codes_of_every_size, equations
+from model import all_faults, can_cause, codes_of_every_size, equations, size_of
 from program import run, under_verdict
 from tester import probe, rng
 from wording import advice, cut_warning, impossible_warning, spare_warning
@@ -30,10 +30,6 @@ def line_of(read):
     """A line with no read is blank, or a comment."""
     content = f"{read[0]:x} {read[1]:x}" if read else rng.choice(["", "# 7 6"])
     return content + rng.choice(["\n", "\r\n"])
-
-
-def size_of(code):
-    return max(code).bit_length()
 
 
 # Small logs, some with false reads, are compared with trying every code of every size.

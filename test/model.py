@@ -8,10 +8,15 @@ import itertools
 FEW_CELLS = 8
 
 
+def size_of(code):
+    """Returns its number of check bits."""
+    return max(code).bit_length()
+
+
 def equations(code):
     """Returns the code's masks as a set, which is the same however its check bits are labeled."""
     return frozenset(sum((syndrome >> check & 1) << position for position, syndrome in enumerate(code))
-                     for check in range(max(code).bit_length()))
+                     for check in range(size_of(code)))
 
 
 def encode(code, data):
@@ -64,11 +69,17 @@ def usable_syndromes(check_bits):
     return [syndrome for syndrome in range(1 << check_bits) if syndrome.bit_count() >= 2]
 
 
+def wastes_a_check_bit(code):
+    """An equation is empty, or the same as another."""
+    return len(equations(code) - {0}) < size_of(code)
+
+
 def every_code(data_bits, check_bits):
     """Returns each code of a small size, by its set of masks."""
     labeled = itertools.permutations(usable_syndromes(check_bits), data_bits)
     codes = {equations(code): code for code in labeled}
-    return {masks: code for masks, code in codes.items() if len(masks - {0}) == check_bits}
+    return {masks: code for masks, code in codes.items()
+            if size_of(code) == check_bits and not wastes_a_check_bit(code)}
 
 
 def codes_of_every_size(data_bits):

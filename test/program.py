@@ -3,7 +3,7 @@ import os
 import re
 import subprocess
 
-from model import all_faults, equations, positions
+from model import all_faults, equations, positions, size_of
 
 
 def run(arguments, log=""):
@@ -32,6 +32,7 @@ def codes_in(text):
                 assert name == f"c{check}" and positions(int(mask, 16)) == marked, text
             codes.append([sum(1 << check for check, mark in enumerate(column) if mark == "#")
                           for column in zip(*rows)])
+            assert size_of(codes[-1]) == len(set(rows)) == len(rows), text
     assert len({equations(code) for code in codes}) == len(codes), text
     return codes
 

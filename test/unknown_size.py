@@ -1,6 +1,6 @@
 #!/usr/bin/env python3
 """Tries logs without --check-bits, at full size and against every code, on the built program."""
-from model import can_cause, codes_of_every_size, equations
+from model import can_cause, codes_of_every_size, equations, size_of
 from program import check_faults, check_settled, run
 from tester import SPARSE, check_settles_by_next, log_from, log_of, new_chip, probe, rng
 
@@ -23,7 +23,7 @@ for check_bits in [7, 8]:
 secret = [syndrome | rng.getrandbits(1) << 7 for syndrome in new_chip(64, 7)]
 text, _, codes = run(f"{WIDEST} --codes 99", log_from(secret, SPARSE))
 assert text.startswith("Log: 64 data bits.\n") and "\nNot settled: exactly" in text, text[-2000:]
-assert len(equations(codes[0])) == 7 and equations(secret) in map(equations, codes)
+assert size_of(codes[0]) == 7 and equations(secret) in map(equations, codes)
 
 # The verdict and the codes agree with trying every code of every size, even if some reads are false.
 verdicts, found_sizes = set(), set()
@@ -31,7 +31,7 @@ for data_bits in [2, 3, 4]:
     every = list(codes_of_every_size(data_bits))
     for _ in range(12):
         size = rng.choice([3, 4, 5, 8])
-        secret = rng.choice([code for code in every if len(equations(code)) <= size])
+        secret = rng.choice([code for code in every if size_of(code) <= size])
         survivors, reads = every, []
         while len(reads) < 200 and survivors:
             limit = rng.choice([1, 3, 50])
@@ -39,8 +39,8 @@ for data_bits in [2, 3, 4]:
             assert codes == survivors[:limit], text
             heading = f"Log: {data_bits} data bits"
             if len(survivors) == 1:
-                found_sizes.add(len(equations(codes[0])))
-                heading += f", {len(equations(codes[0]))} hidden check bits (found from the log)"
+                found_sizes.add(size_of(codes[0]))
+                heading += f", {size_of(codes[0])} hidden check bits (found from the log)"
                 verdict = "Settled: only one"
             elif len(survivors) > limit:
                 verdict = "Not settled: more codes"
