@@ -1,8 +1,8 @@
 #!/usr/bin/env python3
 """Checks that each line under a small log's verdict is there just when it should be."""
-from model import all_faults, can_cause, codes_of_every_size, equations, size_of
+from model import all_faults, codes_of_every_size, equations, size_of
 from program import run, under_verdict
-from tester import probe, rng
+from tester import CarelessTester, rng
 from wording import advice, cut_warning, impossible_warning, spare_warning
 
 
@@ -40,14 +40,11 @@ for data_bits in [2, 3, 4]:
     for _ in range(20):
         size = rng.choice([3, 3, 4, 5, 8])
         secret = rng.choice([code for code in every if size_of(code) <= size])
-        survivors, reads = every, []
-        while len(reads) < 100 and survivors:
+        tester, reads = CarelessTester(secret, every, false_share=0.02), []
+        while len(reads) < 100 and tester.survivors:
             for written in rng.choices(range(1 << data_bits), k=10):
-                is_false = rng.random() < 0.02
-                read = written ^ 1 << rng.randrange(data_bits) if is_false else probe(secret, written)
-                reads += [None] * (rng.random() < 0.1) + [(written, read)] * rng.choice([1, 1, 2])
-                if read & ~written:
-                    survivors = [code for code in survivors if can_cause(code, written, read)]
+                read = tester.write(written)
+                reads += [None] * (rng.random() < 0.1) + [read] * rng.choice([1, 1, 2])
 
             log = "".join(map(line_of, reads))
             if rng.random() < 0.3:
@@ -56,7 +53,7 @@ for data_bits in [2, 3, 4]:
                 given = f"--check-bits {check_bits}" if check_bits else ""
                 limit = rng.choice([1, 3, 50])
                 text, _, _ = run(f"--log - --data-bits {data_bits} {given} --codes {limit}", log)
-                expected = expected_lines(survivors, check_bits, reads, log)
+                expected = expected_lines(tester.survivors, check_bits, reads, log)
                 assert under_verdict(text) == list(expected.values()), (log, text, expected)
                 seen.update(list(expected) or ["settled" if "\nSettled" in text else "other"])
 assert set(seen) == {"spare", "impossible", "cut", "advice", "settled", "other"}, seen

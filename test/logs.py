@@ -1,8 +1,8 @@
 #!/usr/bin/env python3
 """Plays a tester with a real chip, at full size, against the built program."""
-from model import can_cause, equations, every_code
+from model import equations, every_code
 from program import check_settled, patterns_in, run
-from tester import SPARSE, check_settles_by_next, log_from, log_of, new_chip, probe, rng
+from tester import SPARSE, CarelessTester, check_settles_by_next, log_from, log_of, new_chip, rng
 
 LARGEST = "--log - --data-bits 64 --check-bits 8"
 
@@ -44,27 +44,21 @@ for data_bits, check_bits in [(4, 3), (16, 5), (32, 6), (57, 6), (64, 7), (64, 8
 # The verdict and the codes agree with trying every code, even if some reads are false.
 verdicts = set()
 for data_bits, check_bits in [(2, 3), (3, 3), (4, 3), (3, 5), (4, 4), (5, 4)] * 3:
-    survivors = every_code(data_bits, check_bits)
-    secret, reads = rng.choice(list(survivors.values())), []
+    every = every_code(data_bits, check_bits)
+    tester = CarelessTester(rng.choice(every), every, false_share=0.1)
     for _ in range(30):
+        survivors = sorted(map(equations, tester.survivors), key=sorted)
         limit = rng.choice([1, 3, 9999])
-        shuffled = rng.sample(reads * 2, 2 * len(reads))
+        shuffled = rng.sample(tester.reads * 2, 2 * len(tester.reads))
         text, _, codes = run(
             f"--log - --data-bits {data_bits} --check-bits {check_bits} --codes {limit}",
             log_of(shuffled))
-        assert [equations(code) for code in codes] == sorted(survivors, key=sorted)[:limit], text
+        assert [equations(code) for code in codes] == survivors[:limit], text
         verdict = {0: "No code of this size", 1: "Settled: only one"}.get(
             len(survivors),
             "Not settled: more codes" if len(survivors) > limit
             else f"Not settled: exactly {len(survivors):,} codes")
         assert f"\n{verdict} " in text and "Search:" not in text, text
         verdicts.add(verdict[:14])
-
-        written = rng.getrandbits(data_bits)
-        is_false = rng.random() < 0.1
-        read = written ^ 1 << rng.randrange(data_bits) if is_false else probe(secret, written)
-        reads.append((written, read))
-        if read & ~written:
-            survivors = {masks: code for masks, code in survivors.items()
-                         if can_cause(code, written, read)}
+        tester.write(rng.getrandbits(data_bits))
 assert len(verdicts) == 4, verdicts

@@ -38,6 +38,11 @@ def can_cause(code, written, read):
                for kept in range(charged + 1) if kept & charged == kept)
 
 
+def explaining(codes, clues):
+    """Returns the codes that can cause each of these wrong corrections."""
+    return [code for code in codes if all(can_cause(code, *clue) for clue in clues)]
+
+
 def positions(cells):
     return [position for position in range(cells.bit_length()) if cells >> position & 1]
 
@@ -75,11 +80,11 @@ def wastes_a_check_bit(code):
 
 
 def every_code(data_bits, check_bits):
-    """Returns each code of a small size, by its set of masks."""
+    """Returns each code of a small size, with one labeling of its check bits."""
     labeled = itertools.permutations(usable_syndromes(check_bits), data_bits)
     codes = {equations(code): code for code in labeled}
-    return {masks: code for masks, code in codes.items()
-            if size_of(code) == check_bits and not wastes_a_check_bit(code)}
+    return [code for code in codes.values()
+            if size_of(code) == check_bits and not wastes_a_check_bit(code)]
 
 
 def codes_of_every_size(data_bits):

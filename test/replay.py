@@ -3,7 +3,8 @@
 import random
 import re
 
-from model import FEW_CELLS, can_cause, decode, encode, equations, every_code, usable_syndromes
+from model import (FEW_CELLS, can_cause, decode, encode, equations, every_code, explaining,
+                   usable_syndromes)
 from program import check_faults, failure_in, run
 
 SHAPES = [(8, 4), (16, 5), (32, 6), (57, 6), (64, 7), (64, 8)]
@@ -69,9 +70,8 @@ for data_bits, check_bits in [(3, 3), (4, 3), (3, 5), (4, 4), (5, 4)]:
     for reads in range(60):
         text, clues, codes = run(
             f"--data-bits {data_bits} --check-bits {check_bits} --reads {reads} --codes 9999")
-        survivors = {masks: code for masks, code in survivors.items()
-                     if all(can_cause(code, *clue) for clue in clues)}
-        assert [equations(code) for code in codes] == sorted(survivors, key=sorted), text
+        survivors = explaining(survivors, clues)
+        assert [equations(code) for code in codes] == sorted(map(equations, survivors), key=sorted), text
         if len(survivors) == 1:
             assert "\nSettled" in text, text
             break

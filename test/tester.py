@@ -1,7 +1,7 @@
 """A tester with a real chip, for the scripts about logs to share."""
 import random
 
-from model import decode, encode, usable_syndromes
+from model import decode, encode, explaining, usable_syndromes
 from program import check_settled, patterns_in, run
 
 # Every pattern with one or two 1s, 30 times over.
@@ -25,6 +25,25 @@ def log_of(reads):
 
 def log_from(code, patterns):
     return log_of((written, probe(code, written)) for written in patterns)
+
+
+class CarelessTester:
+    """Sometimes logs a false read of a small chip. Keeps the codes that still explain the log."""
+
+    def __init__(self, secret, codes, false_share):
+        self.secret, self.survivors, self.false_share = secret, codes, false_share
+        self.reads = []
+
+    def write(self, written):
+        """Logs a read of the pattern, and returns both words."""
+        if rng.random() < self.false_share:
+            read = written ^ 1 << rng.randrange(len(self.secret))
+        else:
+            read = probe(self.secret, written)
+        self.reads.append((written, read))
+        if read & ~written:
+            self.survivors = explaining(self.survivors, [(written, read)])
+        return written, read
 
 
 def check_settles_by_next(arguments, secret):

@@ -1,8 +1,8 @@
 #!/usr/bin/env python3
 """Tries logs without --check-bits, at full size and against every code, on the built program."""
-from model import can_cause, codes_of_every_size, equations, size_of
+from model import codes_of_every_size, equations, size_of
 from program import check_faults, check_settled, run
-from tester import SPARSE, check_settles_by_next, log_from, log_of, new_chip, probe, rng
+from tester import SPARSE, CarelessTester, check_settles_by_next, log_from, log_of, new_chip, rng
 
 WIDEST = "--log - --data-bits 64"
 
@@ -32,10 +32,11 @@ for data_bits in [2, 3, 4]:
     for _ in range(12):
         size = rng.choice([3, 4, 5, 8])
         secret = rng.choice([code for code in every if size_of(code) <= size])
-        survivors, reads = every, []
-        while len(reads) < 200 and survivors:
+        tester = CarelessTester(secret, every, false_share=0.02)
+        while len(tester.reads) < 200 and tester.survivors:
+            survivors, log = tester.survivors, log_of(tester.reads)
             limit = rng.choice([1, 3, 50])
-            text, clues, codes = run(f"--log - --data-bits {data_bits} --codes {limit}", log_of(reads))
+            text, clues, codes = run(f"--log - --data-bits {data_bits} --codes {limit}", log)
             assert codes == survivors[:limit], text
             heading = f"Log: {data_bits} data bits"
             if len(survivors) == 1:
@@ -53,14 +54,10 @@ for data_bits in [2, 3, 4]:
                 check_faults(text, codes)
 
             for written in rng.choices(range(1 << data_bits), k=10):
-                is_false = rng.random() < 0.02
-                read = written ^ 1 << rng.randrange(data_bits) if is_false else probe(secret, written)
-                reads.append((written, read))
-                if read & ~written:
-                    survivors = [code for code in survivors if can_cause(code, written, read)]
+                tester.write(written)
 
-        if not survivors:
-            text, _, codes = run(f"--log - --data-bits {data_bits}", log_of(reads))
+        if not tester.survivors:
+            text, _, codes = run(f"--log - --data-bits {data_bits}", log_of(tester.reads))
             assert text.startswith(f"Log: {data_bits} data bits.\n") and not codes, text
             assert "\nNo code with 3 to 8 check bits explains the wrong corrections.\n" in text, text
             verdicts.add("No code")
