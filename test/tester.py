@@ -46,17 +46,25 @@ class CarelessTester:
         return written, read
 
 
-def check_settles_by_next(arguments, secret):
-    """Starts from an empty log, and writes each suggested pattern once, for up to 20 rounds.
+def follow_next(arguments, secret, max_rounds=20, until=lambda text: False):
+    """Starts from an empty log, and writes each suggested pattern once.
 
-    Returns the log that settled.
+    Stops when none is suggested, or at a report that meets `until`. Returns the last report, its
+    codes, and the log.
     """
     log = ""
-    for _ in range(20):
+    for _ in range(max_rounds):
         text, _, codes = run(f"{arguments} --next 200", log)
-        if "\nSettled" in text:
+        patterns = patterns_in(text)
+        assert len(patterns) == (200 if "\nNot settled" in text else 0), text
+        if not patterns or until(text):
             break
-        assert len(patterns_in(text)) == 200, text
-        log += log_from(secret, patterns_in(text))
+        log += log_from(secret, patterns)
+    return text, codes, log
+
+
+def check_settles_by_next(arguments, secret):
+    """Returns the log that settled."""
+    text, codes, log = follow_next(arguments, secret)
     check_settled(text, codes, secret)
     return log

@@ -2,18 +2,14 @@
 """Meets the lines under a log's verdict as a tester would, with chips of 64 data bits."""
 from model import encode, equations
 from program import check_settled, patterns_in, run, under_verdict
-from tester import SPARSE, log_from, new_chip, rng
+from tester import SPARSE, follow_next, log_from, new_chip, rng
 from wording import advice, impossible_warning, spare_warning
 
 # A guess that's one too high never settles without a warning.
 warned = 0
 for _ in range(6):
-    chip, log = new_chip(64, 7), ""
-    for _ in range(12):
-        text, _, codes = run("--log - --data-bits 64 --check-bits 8 --next 200", log)
-        if not patterns_in(text):
-            break
-        log += log_from(chip, patterns_in(text))
+    chip = new_chip(64, 7)
+    text, codes, _ = follow_next("--log - --data-bits 64 --check-bits 8", chip, max_rounds=12)
     if "\nSettled" in text:
         assert equations(chip) < equations(codes[0]), text
         assert under_verdict(text) == [spare_warning(8)], text
@@ -25,14 +21,8 @@ assert warned
 odd = [syndrome for syndrome in range(256) if syndrome.bit_count() in (3, 5)]
 hsiao = sorted(odd, key=int.bit_count)[:64]
 for chip in [hsiao, rng.sample(odd, 64)]:
-    log = ""
-    for _ in range(20):
-        text, _, _ = run("--log - --data-bits 64 --next 200", log)
-        assert len(patterns_in(text)) == 200, text
-        if under_verdict(text):
-            break
-        log += log_from(chip, patterns_in(text))
-    assert under_verdict(text) == [advice(8)], text
+    text, _, log = follow_next("--log - --data-bits 64", chip, until=under_verdict)
+    assert under_verdict(text) == [advice(8)] and len(patterns_in(text)) == 200, text
     text, _, codes = run("--log - --data-bits 64 --check-bits 8", log)
     check_settled(text, codes, chip)
     assert under_verdict(text) == [spare_warning(8)], text
