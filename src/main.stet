@@ -10,7 +10,7 @@ import ./code
 import ./log_file { BadLog }
 import ./options { Invalid, Options, Stream }
 import ./planner
-import ./report { Sections }
+import ./report { Contents }
 import ./sifting
 import ./simulation
 import ./solver { Solution }
@@ -18,7 +18,8 @@ import ./word { Word }
 
 const program = "codefinder"
 
-data Outcome { text: Text, exit_code: u8 }
+// Joining the sections copies them, so that waits until a long log's memory has been freed.
+data Outcome { sections: List<Text>, exit_code: u8 }
 
 fn run(given: Options) -> Outcome {
   if given.log is some(log) { run_on_log(log.path(), given) } else { run_simulation(given) }
@@ -33,7 +34,7 @@ fn run_simulation(given: Options) -> Outcome {
   var history = List<(Word, Word)>()
   finding = simulation.investigate(secret, given, edit history)
 
-  sections = Sections {
+  contents = Contents {
     data_bits,
     summary: report.simulation_summary(finding, secret.shape(), given.leak_percent(), given.seed),
     clues: finding.sieve.clues,
@@ -51,7 +52,7 @@ fn run_simulation(given: Options) -> Outcome {
     }
   }
 
-  Outcome { text: sections.text(), exit_code }
+  Outcome { sections: contents.sections(), exit_code }
 }
 
 fn run_on_log(file: Path?, given: Options) -> Outcome {
@@ -61,7 +62,7 @@ fn run_on_log(file: Path?, given: Options) -> Outcome {
   book = log.book
 
   solution = solver.solve(book, given.check_bits, given.codes, given.steps, sifting.usual_limits)
-  sections = Sections {
+  contents = Contents {
     data_bits,
     summary: report.log_summary(book, solution),
     clues: book.clues,
@@ -73,7 +74,7 @@ fn run_on_log(file: Path?, given: Options) -> Outcome {
     patterns: next_patterns(solution, book.reads, given),
   }
 
-  Outcome { text: sections.text(), exit_code: solution.verdict.exit_code }
+  Outcome { sections: contents.sections(), exit_code: solution.verdict.exit_code }
 }
 
 // There are none without --next, or if more reads can't change the verdict.
@@ -96,7 +97,8 @@ fn main() -> u8 {
     }
   }
 
-  io.write_stdout(outcome.text) catch e { return io.report(3, "codefinder: output was lost: {e}") }
+  text = outcome.sections.join("\n")
+  io.write_stdout(text) catch e { return io.report(3, "codefinder: output was lost: {e}") }
 
   outcome.exit_code
 }

@@ -14,7 +14,7 @@ const settled =
   "Settled: only one code explains the wrong corrections, apart from relabeling its check bits.\n"
 
 // What goes in a report, whether it's of a simulated run or of a log.
-pub data Sections {
+pub data Contents {
   data_bits: DataBits,
   summary: Text,
   clues: read Set<Clue>,
@@ -26,7 +26,7 @@ pub data Sections {
   patterns: List<Word> = [],
 }
 
-pub fn Sections.text(self) -> Text {
+pub fn Contents.sections(self) -> List<Text> {
   var sections: List<Text> = [@summary]
   if @lists_clues { sections.push(clue_list(@clues, @data_bits)) }
   sections.push(@verdict)
@@ -36,7 +36,7 @@ pub fn Sections.text(self) -> Text {
   }
 
   if not @patterns.is_empty() { sections.push(pattern_list(@patterns, @data_bits)) }
-  sections.join("\n")
+  sections
 }
 
 pub fn simulation_summary(finding: Finding, shape: Shape, leak: Percent, seed: Int) -> Text {
