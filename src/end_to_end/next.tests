@@ -126,3 +126,33 @@ test "patterns are still offered after the advice to give --check-bits" with sce
     ) == CommandResult { exit_code: 1, stdout: expected }
   })
 }
+
+test "README.md's round of --next settles its log" with scenarios {
+  log = "e 9\n1c 1\n17 a\n8 4\n3 4\n18 19\n"
+  command = "--log - --data-bits 5 --check-bits 4 --next 3"
+  expected = """
+    Log: 5 data bits, 4 hidden check bits.
+    Tests: 9 reads showed 7 different wrong corrections.
+
+    {samples.settled}
+
+    Code 1:
+      c0  0x0b  .#.##
+      c1  0x0e  .###.
+      c2  0x13  #..##
+      c3  0x1e  ####.
+
+    Failure: wrote 0x0f, read 0x11, so d1 d2 d3 d4 came back wrong.
+      Under code 1, these cells leaked:
+        d1 d2 d3 c1
+
+    """
+
+  with_tool(() => {
+    before = run_command(command, input: log).stdout
+    expect before.contains("exactly 2 codes")
+    expect patterns_in(before) == ["  0x04", "  0x0f", "  0x0f"]
+    expect run_command(command, input: "{log}4 4\nf 11\nf 2\n")
+      == CommandResult { stdout: expected }
+  })
+}
