@@ -1,4 +1,4 @@
-// The tests that run the real main are in end_to_end/, in a file for each subject.
+// The other tests that run the real main are in end_to_end/, in a file for each subject.
 import server/scenarios { start_command }
 
 // The scene can run commands on a simulated machine.
